@@ -1,0 +1,44 @@
+// Reads the listings from CSV. One bad row rejects the whole file, since skipping it would quietly
+// leave a home off the map.
+import csv
+import ./home { Home, Latitude, Longitude, units_per_degree }
+
+type LatitudeDegrees = F64 where -90.0 <= it <= 90.0, "must be from -90 to 90"
+type LongitudeDegrees = F64 where -180.0 <= it <= 180.0, "must be from -180 to 180"
+
+data Row is csv.Csv {
+  id: u64,
+  latitude: LatitudeDegrees,
+  longitude: LongitudeDegrees,
+  price: u32,
+  bedrooms: u8,
+}
+
+pub data RepeatedId { line: Int }
+
+pub RepeatedId is Shown {
+  fn text(self) -> LogLine { "line {@line}: an earlier home has the same id" }
+}
+
+fn to_units(degrees: F64) -> Int {
+  (degrees * F64(units_per_degree)).round().to_int() else panic("degrees are at most 180")
+}
+
+pub fn parse(text: Str) -> List<Home> {
+  var reader = csv.named_reader(text, ','), homes = List<Home>(), ids = Set<u64>()
+  while reader.next() {
+    row = reader.decode<Row>()
+
+    // A home that's listed twice would be counted twice.
+    if not ids.add(row.id) { fail RepeatedId { line: reader.line } }
+    homes.push(Home {
+      id: row.id,
+      latitude: Latitude(to_units(row.latitude)),
+      longitude: Longitude(to_units(row.longitude)),
+      price: row.price,
+      bedrooms: row.bedrooms,
+    })
+  }
+
+  homes
+}

@@ -1,0 +1,34 @@
+const header = "id,latitude,longitude,price,bedrooms\n"
+
+fn failure(text: Str) -> Text {
+  _ = parse(text) catch e { return "{e}" }
+  "accepted"
+}
+
+test "columns are found by name, and degrees are rounded to seven places" {
+  expect parse("price,agent,bedrooms,longitude,latitude,id\n450000,Ann,3,-122.33206999999,47.6,7\n")
+    == [
+      Home { id: 7, latitude: 476_000_000, longitude: -1_223_320_700, price: 450_000, bedrooms: 3 },
+    ]
+}
+
+test "every column's extremes are accepted" {
+  expect parse("{header}0,-90,-180,0,0\n18446744073709551615,90,180,4294967295,255\n").size == 2
+}
+
+test "a file may have no homes" { expect parse(header).is_empty() }
+
+test "a bad row rejects the file, and is named by its line" {
+  row = each(
+    "2,90.1,0,1,1",
+    "2,0,-180.1,1,1",
+    "2,NaN,0,1,1",
+    "2,0,0,-1,1",
+    "2,0,0,4294967296,1",
+    "2,0,0,,1",
+    "2,0,0,1,256",
+    "2,0,0,1",
+    "1,5,5,5,5",
+  )
+  expect failure("{header}1,0,0,1,1\n{row}\n").contains("line 3")
+}

@@ -1,0 +1,62 @@
+// map-server --listen HOST:PORT --listings FILE
+//
+// A UDP server that summarizes the homes in a map view, in one datagram.
+import cli
+import io
+import net
+import serving
+import settings
+import tasks
+import ./answer
+import ./home { Home }
+import ./listings
+import ./protocol
+
+data Options is cli.Cli {
+  listen: net.Address,  // where requests arrive
+  listings: cli.File,   // a CSV file of id, latitude, longitude, price and bedrooms
+}
+
+data Datagram { sender: net.Peer, bytes: List<u8> }
+
+fn load(file: Path) -> List<Home> {
+  text = io.read_text(file)
+  listings.parse(text) catch e { fail settings.invalid("--listings", "{e}") }
+}
+
+fn next_datagram(socket: net.Socket) -> tasks.Next<Datagram> {
+  var bytes = List<u8>()
+  match Udp.receive(socket, edit bytes, protocol.request_size) {
+    :ok(_, sender) => :ok(Datagram { sender, bytes })
+    :refused | :timed_out => :not_yet
+    :closed | :canceled | :malformed => :done
+  }
+}
+
+fn handle_datagram(socket: net.Socket, datagram: Datagram, homes: [Home]) {
+  reply = answer.reply_to(datagram.bytes, homes) else return
+
+  // A reply that can't be sent is like one that's lost on the way: the client asks again.
+  _ = Udp.reply(socket, datagram.sender, reply)
+}
+
+// Returns true if it was canceled, and false if the socket failed.
+fn serve(socket: net.Socket, homes: [Home]) -> Bool {
+  tasks.workers<Datagram>(
+    limits: tasks.request_limits,
+    () => next_datagram(socket),
+    datagram => handle_datagram(socket, datagram, homes),
+  )
+  tasks.is_canceled()
+}
+
+fn main() -> u8 {
+  options = cli.read<Options>("map-server") catch e { return cli.report(e) }
+  homes = load(options.listings.path()) catch e { return io.report(2, "map-server: {e}") }
+  _serving = serving.begin()
+  socket = net.listen_udp(options.listen.host, options.listen.port)
+  Console.line("listening on {options.listen}")
+  was_told_to_stop =
+    tasks.cancel_when(() => serve(socket, homes), () => { _ = Signal.wait_for_term() })
+  if was_told_to_stop { 0 } else { io.report(1, "map-server: the socket failed") }
+}

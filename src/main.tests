@@ -1,0 +1,81 @@
+// These tests run the real main on a simulated network and clock.
+import server/scenarios { checkpoint, send_sigterm, udp_connect_to, write_bytes }
+import ./client { Query, Summary, decode, refusal }
+
+with scenarios
+
+// Three homes in Seattle, one in London, and two in Fiji on either side of the 180th meridian.
+const listings_file = """
+  id,latitude,longitude,price,bedrooms
+  1,47.60,-122.33,500000,1
+  2,47.62,-122.35,750000,2
+  3,47.68,-122.30,990000,4
+  4,51.50,-0.12,1200000,2
+  5,-16.80,179.90,200000,3
+  6,-16.70,-179.90,300000,3
+  """
+
+const seattle = Query { south: 47.5, west: -122.5, north: 47.7, east: -122.2 }
+
+fn with_server(scenario: fn()) {
+  scenarios.run(
+    main,
+    settings: ["--listen", "127.0.0.1:8090", "--listings", "homes.csv"],
+    files: [("homes.csv", listings_file)],
+    () => {
+      udp_connect_to("web", 8090)
+      scenario()
+    },
+  )
+}
+
+// Returns the reply, which is empty if there was none.
+fn send(datagram: [u8]) -> List<u8> { write_bytes("web", datagram, 1s).bytes() }
+
+fn ask(query: Query) -> Summary { decode(send(query.bytes())) }
+
+test "the total counts the homes that are in view and pass the filters" {
+  with_server(() => {
+    expect ask(Query {}).total == 6
+    expect ask(seattle).total == 3
+    expect ask(Query { ..seattle, min_price: 750_000, max_price: 990_000 }).total == 2
+    expect ask(Query { ..seattle, min_price: 750_001, max_price: 989_999 }).total == 0
+    expect ask(Query { min_bedrooms: 2, max_bedrooms: 3 }).total == 4
+  })
+}
+
+test "a view includes its edges, and may cross the 180th meridian" {
+  with_server(() => {
+    expect ask(Query { south: 47.6, west: -122.35, north: 47.62, east: -122.33 }).total == 2
+    expect ask(Query { south: 51.5, west: -0.12, north: 51.5, east: -0.12 }).total == 1
+    expect ask(Query { west: 179.9, east: -179.9 }).total == 2
+  })
+}
+
+test "a request that makes no sense is refused, with the reason" {
+  with_server(() => {
+    expect send(Query { south: 1.0, north: 0.0 }.bytes()) == refusal(2)
+    expect send(Query { north: 90.1 }.bytes()) == refusal(2)
+    expect send(Query { west: -180.1 }.bytes()) == refusal(2)
+    expect send(Query { min_price: 2, max_price: 1 }.bytes()) == refusal(3)
+    expect send(Query { min_bedrooms: 2, max_bedrooms: 1 }.bytes()) == refusal(3)
+  })
+}
+
+test "a datagram that isn't a request gets no reply" {
+  with_server(() => {
+    request = Query {}.bytes()
+    expect send(request[..request.size - 1]).is_empty()
+    expect send(concat([request, "x"])).is_empty()
+    expect send(concat(["MAP!", request[4..]])).is_empty()
+    expect ask(Query {}).total == 6
+  })
+}
+
+test "a shutdown is prompt and clean" {
+  with_server(() => {
+    since = checkpoint()
+    send_sigterm()
+    expect since.exit_codes() == [0] and checkpoint().at - since.at < 1000
+  })
+}
