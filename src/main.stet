@@ -8,9 +8,9 @@ import serving
 import settings
 import tasks
 import ./answer
-import ./home { Home }
 import ./listings
 import ./protocol
+import ./tree { Tree }
 
 data Options is cli.Cli {
   listen: net.Address,  // where requests arrive
@@ -19,9 +19,10 @@ data Options is cli.Cli {
 
 data Datagram { sender: net.Peer, bytes: List<u8> }
 
-fn load(file: Path) -> List<Home> {
+fn load(file: Path) -> Tree {
   text = io.read_text(file)
-  listings.parse(text) catch e { fail settings.invalid("--listings", "{e}") }
+  homes = listings.parse(text) catch e { fail settings.invalid("--listings", "{e}") }
+  Tree.new(homes)
 }
 
 fn next_datagram(socket: net.Socket) -> tasks.Next<Datagram> {
@@ -33,30 +34,30 @@ fn next_datagram(socket: net.Socket) -> tasks.Next<Datagram> {
   }
 }
 
-fn handle_datagram(socket: net.Socket, datagram: Datagram, homes: [Home]) {
-  reply = answer.reply_to(datagram.bytes, homes) else return
+fn handle_datagram(socket: net.Socket, datagram: Datagram, tree: Tree) {
+  reply = answer.reply_to(datagram.bytes, tree) else return
 
   // A reply that can't be sent is like one that's lost on the way: the client asks again.
   _ = Udp.reply(socket, datagram.sender, reply)
 }
 
 // Returns true if it was canceled, and false if the socket failed.
-fn serve(socket: net.Socket, homes: [Home]) -> Bool {
+fn serve(socket: net.Socket, tree: Tree) -> Bool {
   tasks.workers<Datagram>(
     limits: tasks.request_limits,
     () => next_datagram(socket),
-    datagram => handle_datagram(socket, datagram, homes),
+    datagram => handle_datagram(socket, datagram, tree),
   )
   tasks.is_canceled()
 }
 
 fn main() -> u8 {
   options = cli.read<Options>("map-server") catch e { return cli.report(e) }
-  homes = load(options.listings.path()) catch e { return io.report(2, "map-server: {e}") }
+  tree = load(options.listings.path()) catch e { return io.report(2, "map-server: {e}") }
   _serving = serving.begin()
   socket = net.listen_udp(options.listen.host, options.listen.port)
   Console.line("listening on {options.listen}")
   was_told_to_stop =
-    tasks.cancel_when(() => serve(socket, homes), () => { _ = Signal.wait_for_term() })
+    tasks.cancel_when(() => serve(socket, tree), () => { _ = Signal.wait_for_term() })
   if was_told_to_stop { 0 } else { io.report(1, "map-server: the socket failed") }
 }

@@ -1,7 +1,8 @@
 // The bytes of requests and replies. README.md has their layout.
 import cursor
+import ./extent { Range }
 import ./home { Latitude, Longitude }
-import ./search { Range, Search, View }
+import ./search { Search, View }
 
 // The tags differ so that a server never answers a reply, and two can't keep each other busy.
 const request_tag = "MAP?"

@@ -1,10 +1,6 @@
 // What a house hunter is looking for: the part of the map that's in view, and the filters.
+import ./extent { Extent, Range }
 import ./home { Home, Latitude, Longitude }
-
-// Includes both of its ends.
-pub data Range { low: Int, high: Int }
-
-pub fn Range.has(self, value: Int) -> Bool { @low <= value <= @high }
 
 // Includes its edges. If `west` is greater than `east`, the view crosses the 180th meridian.
 pub data View { south: Latitude, west: Longitude, north: Latitude, east: Longitude }
@@ -24,4 +20,38 @@ pub data Search { view: View, prices: Range, bedrooms: Range }
 
 pub fn Search.matches(self, home: Home) -> Bool {
   @view.shows(home) and @prices.has(home.price) and @bedrooms.has(home.bedrooms)
+}
+
+// How many of the homes within an extent match, as far as the extent alone can tell.
+pub type Verdict = all_match | none_match | unknown
+
+pub fn Search.judge(self, extent: Extent) -> Verdict {
+  View { south, west, north, east } = @view
+  latitudes = Range { low: south, high: north }
+  longitudes = extent.longitudes
+  (covers_longitudes, meets_longitudes) = if @view.wraps() {
+    (
+      longitudes.low >= west or longitudes.high <= east,
+      longitudes.high >= west or longitudes.low <= east,
+    )
+  } else {
+    (
+      longitudes.low >= west and longitudes.high <= east,
+      longitudes.high >= west and longitudes.low <= east,
+    )
+  }
+
+  if covers_longitudes
+      and latitudes.covers(extent.latitudes)
+      and @prices.covers(extent.prices)
+      and @bedrooms.covers(extent.bedrooms) {
+    :all_match
+  } else if meets_longitudes
+      and latitudes.meets(extent.latitudes)
+      and @prices.meets(extent.prices)
+      and @bedrooms.meets(extent.bedrooms) {
+    :unknown
+  } else {
+    :none_match
+  }
 }

@@ -1,0 +1,94 @@
+// The spatial tree. Each group of homes is cut in two across the middle of its longer side. Unlike
+// a cut at the median, that tends to fall between towns and not through them.
+import ./extent { Extent }
+import ./home { Home }
+import ./search { Search }
+
+// Scanning this many homes is quicker than descending to each.
+const default_leaf_size = 64
+
+type Parts = leaf(List<Home>) | fork(Frozen<Group>, Frozen<Group>)
+
+// One or more homes. `anchor` is the one that stands for them on the map.
+pub type Group {
+  pub readonly count: Size,
+  pub readonly extent: Extent,
+  pub readonly anchor: Home,
+  parts: Parts,
+}
+
+fn leaf(take homes: List<Home>) -> Frozen<Group> {
+  require not homes.is_empty()
+
+  Frozen.of(Group {
+    count: homes.size,
+    extent: Extent.of(homes),
+    anchor: homes[0],
+    parts: :leaf(homes),
+  })
+}
+
+// The anchor comes from the larger half, so a cluster is drawn where its homes are thickest.
+fn fork(take a: Frozen<Group>, take b: Frozen<Group>) -> Frozen<Group> {
+  Frozen.of(Group {
+    count: a.count + b.count,
+    extent: a.extent.union(b.extent),
+    anchor: if a.count >= b.count { a.anchor } else { b.anchor },
+    parts: :fork(a, b),
+  })
+}
+
+// Returns none if the homes are all at one spot, as the apartments in a tower are.
+fn cut_in_two(homes: [Home], extent: Extent) -> (List<Home>, List<Home>)? {
+  Extent { latitudes, longitudes, .. } = extent
+  is_wide = longitudes.high - longitudes.low >= latitudes.high - latitudes.low
+  side = if is_wide { longitudes } else { latitudes }
+  middle = side.low + (side.high - side.low) / 2
+  var near = List<Home>(), far = List<Home>()
+  for home in homes {
+    coordinate: Int = if is_wide { home.longitude } else { home.latitude }
+    if coordinate <= middle { near.push(home) } else { far.push(home) }
+  }
+
+  if near.is_empty() or far.is_empty() { none } else { (near, far) }
+}
+
+// Each cut halves a side that's under 2^32 units long, so this goes at most 64 levels deep.
+fn build(take homes: List<Home>, leaf_size: Size) -> Frozen<Group> {
+  require not homes.is_empty()
+
+  if homes.size <= leaf_size { return leaf(homes) }
+  (near, far) = cut_in_two(homes, Extent.of(homes)) else return leaf(homes)
+  fork(build(near, leaf_size), build(far, leaf_size))
+}
+
+fn select_from(group: Frozen<Group>, search: Search) -> Frozen<Group>? {
+  match search.judge(group.extent) {
+    :all_match => return group
+    :none_match => return none
+    :unknown => {}
+  }
+
+  match group.parts {
+    :leaf(homes) => {
+      matching = homes.filter(home => search.matches(home))
+      if matching.is_empty() { none } else { leaf(matching) }
+    }
+    :fork(a, b) => {
+      from_a = select_from(a, search) else return select_from(b, search)
+      from_b = select_from(b, search) else return from_a
+      fork(from_a, from_b)
+    }
+  }
+}
+
+pub type Tree { root: Frozen<Group>? }
+
+pub fn Tree.new(take homes: List<Home>, leaf_size: Size = default_leaf_size) -> Tree {
+  Tree { root: if homes.is_empty() { none } else { build(homes, leaf_size) } }
+}
+
+// Returns a group of just the homes that match, or none if no home does. So whatever is worked out
+// from the result can't depend on a home that was filtered out. Subtrees that match whole are
+// shared and not copied.
+pub fn Tree.select(self, search: Search) -> Frozen<Group>? { select_from(try @root, search) }

@@ -1,0 +1,49 @@
+import ./samples { Level, SampleHome, SampleSearch, homes_from }
+
+fn list_homes(group: Group) -> List<Home> {
+  match group.parts {
+    :leaf(homes) => homes
+    :fork(a, b) => list_homes(a.value) + list_homes(b.value)
+  }
+}
+
+fn depth(group: Group) -> Int {
+  match group.parts {
+    :leaf(_) => 0
+    :fork(a, b) => 1 + max(depth(a.value), depth(b.value))
+  }
+}
+
+test "the tree selects what a scan would" (
+  samples: List<SampleHome>,
+  sample: SampleSearch,
+  leaf_size: Level,
+) {
+  (homes, search) = (homes_from(samples), sample.search())
+  expected = homes.filter(home => search.matches(home))
+  group = Tree.new(homes, leaf_size).select(search) else {
+    expect expected.is_empty()
+    return
+  }
+
+  expect list_homes(group.value).sorted_by(home => home.id) == expected
+  expect group.count == expected.size and expected.has(group.anchor)
+  expect group.extent.prices.low == expected.map(home => Int(home.price)).min()
+  expect group.extent.prices.high == expected.map(home => Int(home.price)).max()
+}
+
+test "homes at one spot stay in one leaf, however many there are" {
+  homes = homes_from(List.filled(500, SampleHome { row: 1, column: 1, price: 1, bedrooms: 1 }))
+  expect depth(build(homes, 4).value) == 0
+}
+
+test "the tree stays shallow when each cut takes off just one home" {
+  var homes = List<Home>()
+  for power in 0..30 {
+    offset = i32(1 << power)
+    homes.push(Home { id: 0, latitude: offset, longitude: 0, price: 1, bedrooms: 1 })
+    homes.push(Home { id: 0, latitude: 0, longitude: offset, price: 1, bedrooms: 1 })
+  }
+
+  expect depth(build(homes, 1).value) <= 64
+}
