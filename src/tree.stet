@@ -62,6 +62,20 @@ fn build(take homes: List<Home>, leaf_size: Size) -> Frozen<Group> {
   fork(build(near, leaf_size), build(far, leaf_size))
 }
 
+// Splits a group in two, and returns the half that has its anchor first. Returns none if its homes
+// are all at one spot.
+pub fn Group.open(self) -> (Frozen<Group>, Frozen<Group>)? {
+  (a, b) = match @parts {
+    :fork(left, right) => (left, right)
+    :leaf(homes) => {
+      (near, far) = try cut_in_two(homes, @extent)
+      (leaf(near), leaf(far))
+    }
+  }
+
+  if a.anchor == @anchor { (a, b) } else { (b, a) }
+}
+
 fn select_from(group: Frozen<Group>, search: Search) -> Frozen<Group>? {
   match search.judge(group.extent) {
     :all_match => return group

@@ -1,0 +1,45 @@
+// The pixels that have markers, kept so that a marker that's in the way is quick to find.
+import ./screen { Length, Pixel, overlap }
+
+// A cell is as large as a marker, so it holds one at most, and a marker can only overlap those in
+// the nine cells around it. Markers are numbered in the order they were added.
+pub type Grid {
+  pub readonly marker_size: Length,
+  pub readonly pixels: List<Pixel> = [],
+  cells: Map<(Int, Int), Size> = Map(),
+}
+
+pub fn Grid.new(marker_size: Length) -> Grid { Grid { marker_size } }
+
+fn cell_of(pixel: Pixel, marker_size: Length) -> (Int, Int) {
+  (pixel.x.floor_div(marker_size), pixel.y.floor_div(marker_size))
+}
+
+fn distance_squared(a: Pixel, b: Pixel) -> Int { (a.x - b.x).pow(2) + (a.y - b.y).pow(2) }
+
+// Returns the nearest of the markers that one at `pixel` would overlap.
+pub fn Grid.find_overlap(self, pixel: Pixel) -> Size? {
+  (column, row) = cell_of(pixel, @marker_size)
+  var nearest: Size? = none
+  for x in column - 1..column + 2 {
+    for y in row - 1..row + 2 {
+      index = @cells.get((x, y)) else continue
+      other = @pixels[index]
+      if not overlap(pixel, other, @marker_size) { continue }
+      if nearest is some(best)
+          and distance_squared(pixel, @pixels[best]) <= distance_squared(pixel, other) {
+        continue
+      }
+
+      nearest = index
+    }
+  }
+
+  nearest
+}
+
+// The new marker mustn't overlap another.
+pub fn Grid.add(edit self, pixel: Pixel) {
+  @cells[cell_of(pixel, @marker_size)] = @pixels.size
+  @pixels.push(pixel)
+}

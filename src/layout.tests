@@ -1,0 +1,105 @@
+import ./home { Home, Longitude }
+import ./samples { Level, SampleHome, SampleSearch, homes_from }
+import ./screen { Length, overlap }
+import ./tree { Tree }
+
+const no_limit = 10_000
+
+// Lays out homes on the equator, on a screen where a degree is a pixel and a marker is ten wide.
+// Each marker is given as its longitude and its count.
+fn along_equator(degrees: [Int], max_markers: Size) -> List<(Int, Int)> {
+  homes = List.filled_by(degrees.size, i => Home {
+    id: u64(i),
+    latitude: 0,
+    longitude: Longitude(degrees[i] * 10_000_000),
+    price: 1,
+    bedrooms: 1,
+  })
+
+  search = SampleSearch {}.search()
+  group = Tree.new(homes, 1).select(search) else panic("every home matches")
+  lay_out(group, Screen(search.view, 360, 360, 10), max_markers).markers
+    .map(marker => (Int(marker.anchor().longitude) / 10_000_000, marker.count()))
+    .sorted()
+}
+
+test "the most spread-out group is opened first, even if another has more homes" {
+  degrees = [-170, -160, -150, -140, 50, 170]
+  expect along_equator(degrees, 1) == [(-170, 6)]
+  expect along_equator(degrees, 2) == [(-170, 4), (50, 2)]
+  expect along_equator(degrees, 3) == [(-170, 4), (50, 1), (170, 1)]
+  expect along_equator(degrees, 4) == [(-170, 2), (-150, 2), (50, 1), (170, 1)]
+}
+
+test "homes that would overlap are merged, even from different halves of the tree" {
+  expect along_equator([-100, -4, 5, 100], no_limit) == [(-100, 1), (5, 2), (100, 1)]
+  expect along_equator([-100, -5, 5, 100], no_limit) == [(-100, 1), (-5, 1), (5, 1), (100, 1)]
+}
+
+test "a home that overlaps two markers joins the nearer" {
+  expect along_equator([0, 0, 0, 7, 16, 16], no_limit) == [(0, 4), (16, 2)]
+  expect along_equator([0, 0, 0, 9, 16, 16], no_limit) == [(0, 3), (16, 3)]
+}
+
+// On a screen of 120 pixels, the samples' columns are 10 apart.
+type SmallMarkerSize = Int where 1 <= it <= 45
+type SmallLimit = Int where 1 <= it <= 12
+
+data Scene {
+  samples: List<SampleHome>,
+  sample: SampleSearch,
+  marker_size: SmallMarkerSize,
+  leaf_size: Level,
+}
+
+fn Scene.screen(self) -> Screen { Screen(@sample.search().view, 120, 120, @marker_size) }
+
+fn Scene.matching(self) -> List<Home> {
+  search = @sample.search()
+  homes_from(@samples).filter(home => search.matches(home))
+}
+
+fn Scene.layout(self, max_markers: Size) -> Layout? {
+  group = try Tree.new(homes_from(@samples), @leaf_size).select(@sample.search())
+  lay_out(group, @screen(), max_markers)
+}
+
+fn Scene.would_overlap(self, a: Home, b: Home) -> Bool {
+  overlap(@screen().pixel_of(a), @screen().pixel_of(b), @marker_size)
+}
+
+test "markers count the matching homes, show only their prices, and don't overlap" (
+  scene: Scene,
+  limit: SmallLimit,
+) {
+  markers = scene.layout(limit)?.markers else []
+  matching = scene.matching()
+  expect markers.size <= limit and markers.sum(marker => marker.count()) == matching.size
+  for i, marker in markers {
+    expect matching.has(marker.anchor()) and marker.prices().has(marker.anchor().price)
+    expect matching.any(home => home.price == marker.prices().low)
+    expect matching.any(home => home.price == marker.prices().high)
+    expect not markers[..i].any(other => scene.would_overlap(marker.anchor(), other.anchor()))
+  }
+}
+
+test "a smaller limit gives the first of the same markers, and says if there are more" (
+  scene: Scene,
+  limit: SmallLimit,
+) {
+  full = scene.layout(no_limit) else return
+  limited = scene.layout(limit) else panic("the same homes match")
+  expect limited.markers.map(marker => marker.anchor())
+    == full.markers.first_items(limit).map(marker => marker.anchor())
+  expect limited.has_more_detail == (full.markers.size > limit) and not full.has_more_detail
+}
+
+test "given room, a home that overlaps no other has its own pin" (scene: Scene) {
+  markers = scene.layout(no_limit)?.markers else []
+  matching = scene.matching()
+  for home in matching {
+    if matching.count(other => scene.would_overlap(home, other)) == 1 {
+      expect markers.any(marker => marker.anchor() == home and marker.count() == 1)
+    }
+  }
+}
