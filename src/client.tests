@@ -12,6 +12,9 @@ pub data Query {
   max_price: u32 = 4_294_967_295,
   min_bedrooms: u8 = 0,
   max_bedrooms: u8 = 255,
+  width: u16 = 1024,
+  height: u16 = 768,
+  marker_size: u16 = 32,
   byte_limit: u16 = 1200,
 }
 
@@ -25,17 +28,40 @@ pub fn Query.bytes(self) -> List<u8> {
   bytes.put_be32(@min_price)
   bytes.put_be32(@max_price)
   bytes.extend([@min_bedrooms, @max_bedrooms])
-  bytes.put_be16(@byte_limit)
+  for number in [@width, @height, @marker_size, @byte_limit] { bytes.put_be16(number) }
+
   bytes
 }
 
-pub data Summary { id: u32, status: u8, total: u32 }
+pub type Mark =
+  | pin(latitude: i32, longitude: i32, id: u64, price: u32)
+  | cluster(latitude: i32, longitude: i32, count: u32, min_price: u32, max_price: u32)
+
+pub fn Mark.count(self) -> Int {
+  match self {
+    :pin(_, _, _, _) => 1
+    :cluster(_, _, count, _, _) => count
+  }
+}
+
+fn read_mark(edit fields: cursor.Cursor) -> Mark {
+  (kind, latitude, longitude) = (fields.u8(), i32.wrap(fields.be32()), i32.wrap(fields.be32()))
+  match kind {
+    0 => :pin(latitude, longitude, fields.be64(), fields.be32())
+    1 => :cluster(latitude, longitude, fields.be32(), fields.be32(), fields.be32())
+    else => panic("there's no marker of kind {kind}")
+  }
+}
+
+pub data Summary { id: u32, status: u8, total: u32, marks: List<Mark> }
 
 pub fn decode(reply: [u8]) -> Summary {
   var fields = cursor.new(reply)
   expect fields.bytes(4) == "MAP!"
-  summary = Summary { id: fields.be32(), status: fields.u8(), total: fields.be32() }
-  expect fields.is_at_end()
+  var summary = Summary { id: fields.be32(), status: fields.u8(), total: fields.be32(), marks: [] }
+  for _ in 0..Int(fields.be16()) { summary.marks.push(read_mark(edit fields)) }
+
+  expect fields.is_at_end() and summary.marks.sum(mark => mark.count()) == summary.total
   summary
 }
 

@@ -1,4 +1,5 @@
 // These tests run the real main on a simulated network and clock.
+import tasks
 import server/scenarios { checkpoint, send_sigterm, udp_connect_to, write_bytes }
 import ./client { Query, Summary, decode, refusal }
 
@@ -52,6 +53,49 @@ test "a view includes its edges, and may cross the 180th meridian" {
   })
 }
 
+test "a town is a cluster from afar, and pins from close by" {
+  with_server(() => {
+    expect ask(Query { south: 0.0 }).marks == [
+      :cluster(476_000_000, -1_223_300_000, 3, 500_000, 990_000),
+      :pin(515_000_000, -1_200_000, 4, 1_200_000),
+    ]
+    expect ask(seattle).marks == [
+      :pin(476_000_000, -1_223_300_000, 1, 500_000),
+      :pin(476_800_000, -1_223_000_000, 3, 990_000),
+      :pin(476_200_000, -1_223_500_000, 2, 750_000),
+    ]
+  })
+}
+
+test "a home that's filtered out doesn't stretch a cluster's prices" {
+  with_server(() => {
+    expect ask(Query { west: -130.0, east: -10.0, min_bedrooms: 2 }).marks
+      == [:cluster(476_200_000, -1_223_500_000, 2, 750_000, 990_000)]
+  })
+}
+
+test "a smaller byte limit gives fewer markers for the same total" {
+  with_server(() => {
+    for (byte_limit, marker_count, status) in [(78, 3, 0), (77, 2, 1), (57, 2, 1), (36, 1, 1)] {
+      summary = ask(Query { ..seattle, byte_limit: u16(byte_limit) })
+      expect summary.total == 3 and summary.marks.size == marker_count and summary.status == status
+    }
+  })
+}
+
+test "clients that ask at once each get their own answer" {
+  with_server(() => {
+    for i in 0..4 { udp_connect_to("web-{i}", 8090) }
+    summaries = simulate(only: [], () => tasks.map_index(4, i => {
+      query = Query { id: u32(i), min_bedrooms: u8(i + 1) }
+      decode(write_bytes("web-{i}", query.bytes(), 10s).bytes())
+    }))
+
+    expect summaries.map(summary => (Int(summary.id), Int(summary.total)))
+      == [(0, 6), (1, 5), (2, 3), (3, 1)]
+  })
+}
+
 test "a request that makes no sense is refused, with the reason" {
   with_server(() => {
     expect send(Query { south: 1.0, north: 0.0 }.bytes()) == refusal(2)
@@ -59,6 +103,10 @@ test "a request that makes no sense is refused, with the reason" {
     expect send(Query { west: -180.1 }.bytes()) == refusal(2)
     expect send(Query { min_price: 2, max_price: 1 }.bytes()) == refusal(3)
     expect send(Query { min_bedrooms: 2, max_bedrooms: 1 }.bytes()) == refusal(3)
+    expect send(Query { width: 0 }.bytes()) == refusal(4)
+    expect send(Query { height: 0 }.bytes()) == refusal(4)
+    expect send(Query { marker_size: 0 }.bytes()) == refusal(4)
+    expect send(Query { byte_limit: 35 }.bytes()) == refusal(5)
   })
 }
 

@@ -2,17 +2,32 @@
 import cursor
 import ./extent { Range }
 import ./home { Latitude, Longitude }
+import ./layout { Layout }
+import ./marker { Marker }
+import ./screen { Length, Screen }
 import ./search { Search, View }
 
 // The tags differ so that a server never answers a reply, and two can't keep each other busy.
 const request_tag = "MAP?"
 const reply_tag = "MAP!"
 
-pub const request_size = 36
+pub const request_size = 42
+const header_size = 15
+const marker_bytes = 21           // A pin and a cluster are the same size.
+const max_datagram_size = 65_507  // the most that UDP carries over IPv4
+
+// A reply's status is one of these two, or a Refusal's.
+const status_complete: u8 = 0
+const status_has_more_detail: u8 = 1
+
+const kind_pin: u8 = 0
+const kind_cluster: u8 = 1
 
 pub table Refusal | status: u8 {
   bad_view        | 2
   bad_filter      | 3
+  bad_screen      | 4
+  limit_too_small | 5
 }
 
 // A request whose fields haven't been checked yet.
@@ -24,6 +39,9 @@ pub data Request {
   east: i32,
   prices: Range,
   bedrooms: Range,
+  width: u16,
+  height: u16,
+  marker_size: u16,
   byte_limit: u16,
 }
 
@@ -43,14 +61,26 @@ fn read_request(edit fields: cursor.Cursor) -> Request {
     east: i32.wrap(fields.be32()),
     prices: Range { low: fields.be32(), high: fields.be32() },
     bedrooms: Range { low: fields.u8(), high: fields.u8() },
+    width: fields.be16(),
+    height: fields.be16(),
+    marker_size: fields.be16(),
     byte_limit: fields.be16(),
   }
 }
 
-pub fn Request.search(self) -> Search fails Refusal {
+// A request that makes sense.
+pub data Query { search: Search, screen: Screen, max_markers: Size } where max_markers >= 1
+
+pub fn Request.query(self) -> Query fails Refusal {
   view = @view() else fail :bad_view
   if @prices.low > @prices.high or @bedrooms.low > @bedrooms.high { fail :bad_filter }
-  Search { view, prices: @prices, bedrooms: @bedrooms }
+  screen = @screen(view) else fail :bad_screen
+  if @byte_limit < header_size + marker_bytes { fail :limit_too_small }
+  Query {
+    search: Search { view, prices: @prices, bedrooms: @bedrooms },
+    screen,
+    max_markers: (min(Int(@byte_limit), max_datagram_size) - header_size) / marker_bytes,
+  }
 }
 
 fn Request.view(self) -> View? {
@@ -63,6 +93,10 @@ fn Request.view(self) -> View? {
   }
 }
 
+fn Request.screen(self, view: View) -> Screen? {
+  Screen(view, try Length.of(@width), try Length.of(@height), try Length.of(@marker_size))
+}
+
 fn begin_reply(id: u32, status: u8) -> List<u8> {
   var bytes = copy reply_tag.bytes
   bytes.put_be32(id)
@@ -72,8 +106,28 @@ fn begin_reply(id: u32, status: u8) -> List<u8> {
 
 pub fn encode_refusal(id: u32, refusal: Refusal) -> List<u8> { begin_reply(id, refusal.status) }
 
-pub fn encode_total(id: u32, total: Size) -> List<u8> {
-  var bytes = begin_reply(id, 0)
-  bytes.put_be32(u32(total))
+fn put_marker(edit bytes: List<u8>, marker: Marker) {
+  (anchor, count) = (marker.anchor(), marker.count())
+  bytes.push(if count == 1 { kind_pin } else { kind_cluster })
+  bytes.put_be32(u32.wrap(anchor.latitude))
+  bytes.put_be32(u32.wrap(anchor.longitude))
+  if count == 1 {
+    bytes.put_be64(anchor.id)
+    bytes.put_be32(anchor.price)
+  } else {
+    prices = marker.prices()
+    bytes.put_be32(u32(count))
+    bytes.put_be32(u32(prices.low))
+    bytes.put_be32(u32(prices.high))
+  }
+}
+
+pub fn encode_layout(id: u32, layout: Layout) -> List<u8> {
+  var bytes =
+    begin_reply(id, if layout.has_more_detail { status_has_more_detail } else { status_complete })
+  bytes.put_be32(u32(layout.markers.sum(marker => marker.count())))
+  bytes.put_be16(u16(layout.markers.size))
+  for marker in layout.markers { put_marker(edit bytes, marker) }
+
   bytes
 }

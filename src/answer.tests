@@ -1,0 +1,55 @@
+import ./client { decode, refusal }
+import ./home { Home, Latitude, Longitude }
+import ./samples { SampleHome, homes_from }
+
+// A square of homes, one degree apart.
+fn square_of_homes(side: Size) -> Tree {
+  Tree.new(List.filled_by(side * side, i => Home {
+    id: u64(i),
+    latitude: Latitude(i / side * 10_000_000),
+    longitude: Longitude(i % side * 10_000_000),
+    price: u32(i),
+    bedrooms: 1,
+  }))
+}
+
+test "at every byte limit, the reply fits, is as full as it can be, and has the same total" {
+  tree = square_of_homes(5)
+  for byte_limit in 0..600 {
+    reply = reply_to(client.Query { marker_size: 1, byte_limit: u16(byte_limit) }.bytes(), tree)
+    match byte_limit {
+      0..=8 => expect reply is none
+      9..=35 => expect reply == refusal(5)
+      else => {
+        bytes = reply else panic("there's room for a marker")
+        summary = decode(bytes)
+        expect bytes.size <= byte_limit and summary.total == 25
+        expect summary.marks.size == 25 or bytes.size + 21 > byte_limit
+      }
+    }
+  }
+}
+
+test "a limit beyond UDP's own still gets one datagram" {
+  query = client.Query { marker_size: 1, byte_limit: 65_535 }
+  reply = reply_to(query.bytes(), square_of_homes(60)) else panic("it's a request")
+  expect 65_507 - 21 < reply.size <= 65_507 and decode(reply).total == 3600
+}
+
+test "a view with no homes gets no markers" {
+  reply = reply_to(client.Query {}.bytes(), Tree.new([])) else panic("it's a request")
+  expect decode(reply) == client.Summary { id: 7, status: 0, total: 0, marks: [] }
+}
+
+test "whatever is changed in a request, its reply is within its limit" (
+  samples: List<SampleHome>,
+  changes: List<(u8, u8)>,
+) {
+  var request = client.Query {}.bytes()
+  for (at, byte) in changes { request[4 + at % 38] = byte }
+
+  byte_limit = request.be16(40) else panic("a request ends with its limit")
+  reply = reply_to(request, Tree.new(homes_from(samples), 2))
+  expect (reply is none) == (byte_limit < 9)
+  expect (reply?.size else 0) <= byte_limit
+}
