@@ -2,6 +2,7 @@
 //
 // A UDP server that summarizes the homes in a map view, in one datagram.
 import cli
+import cores
 import io
 import net
 import serving
@@ -11,6 +12,12 @@ import ./answer
 import ./listings
 import ./protocol
 import ./tree { Tree }
+
+// By now the house hunter has moved on, and the work would only hold up newer requests.
+const request_timeout = 2s
+
+// Further requests wait in the socket's buffer, and are lost once that's full.
+const max_requests_in_progress = 64
 
 data Options is cli.Cli {
   listen: net.Address,  // where requests arrive
@@ -35,15 +42,23 @@ fn next_datagram(socket: net.Socket) -> tasks.Next<Datagram> {
 }
 
 fn handle_datagram(socket: net.Socket, datagram: Datagram, tree: Tree) {
-  reply = answer.reply_to(datagram.bytes, tree) else return
-
-  // A reply that can't be sent is like one that's lost on the way: the client asks again.
-  _ = Udp.reply(socket, datagram.sender, reply)
+  // A filtered view of a whole country takes a while, so the work goes to a helper thread.
+  outcome = tasks.limit_waits(
+    request_timeout,
+    () => cores.compute(() => answer.reply_to(datagram.bytes, tree)),
+  )
+  match outcome {
+    // A reply that can't be sent is like one that's lost on the way: the client asks again.
+    some(some(reply)) => _ = Udp.reply(socket, datagram.sender, reply)
+    some(none) => {}
+    none => if not tasks.is_canceled() { Log.line("dropped a request: too busy to answer in time") }
+  }
 }
 
 // Returns true if it was canceled, and false if the socket failed.
 fn serve(socket: net.Socket, tree: Tree) -> Bool {
   tasks.workers<Datagram>(
+    max_tasks: max_requests_in_progress,
     limits: tasks.request_limits,
     () => next_datagram(socket),
     datagram => handle_datagram(socket, datagram, tree),

@@ -53,7 +53,7 @@ fn cut_in_two(homes: [Home], extent: Extent) -> (List<Home>, List<Home>)? {
   if near.is_empty() or far.is_empty() { none } else { (near, far) }
 }
 
-// Each cut halves a side that's under 2^32 units long, so this goes at most 64 levels deep.
+// allow(may-not-terminate): each cut halves a side of under 2^32 units, so there are 64 at most.
 fn build(take homes: List<Home>, leaf_size: Size) -> Frozen<Group> {
   require not homes.is_empty()
 
