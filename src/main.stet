@@ -1,6 +1,7 @@
-// map-server --listen HOST:PORT --listings FILE
+// map-server --listen HOST:PORT --listings FILE [--allow NETWORK]...
 //
 // A UDP server that summarizes the homes in a map view, in one datagram.
+import addr
 import cli
 import cores
 import io
@@ -11,6 +12,7 @@ import tasks
 import ./answer
 import ./listings
 import ./protocol
+import ./senders
 import ./tree { Tree }
 
 // By now the house hunter has moved on, and the work would only hold up newer requests.
@@ -19,10 +21,14 @@ const request_timeout = 2s
 // Further requests wait in the socket's buffer, and are lost once that's full.
 const max_requests_in_progress = 64
 
-data Options is cli.Cli {
+data Options {
   listen: net.Address,  // where requests arrive
   listings: cli.File,   // a CSV file of id, latitude, longitude, price and bedrooms
+  // a network to answer, such as 10.1.0.0/16 (by default, only this machine)
+  allow: List<addr.Net>,
 }
+
+Options is cli.Cli { allow as "--allow" }
 
 data Datagram { sender: net.Peer, bytes: List<u8> }
 
@@ -32,10 +38,17 @@ fn load(file: Path) -> Tree {
   Tree.new(homes)
 }
 
-fn next_datagram(socket: net.Socket) -> tasks.Next<Datagram> {
+fn next_datagram(socket: net.Socket, allowed: [addr.Net]) -> tasks.Next<Datagram> {
   var bytes = List<u8>()
   match Udp.receive(socket, edit bytes, protocol.request_size) {
-    :ok(_, sender) => :ok(Datagram { sender, bytes })
+    :ok(_, sender) => {
+      endpoint = sender.endpoint() else return :not_yet
+      if senders.is_allowed(endpoint.address, allowed) {
+        :ok(Datagram { sender, bytes })
+      } else {
+        :not_yet
+      }
+    }
     :refused | :timed_out => :not_yet
     :closed | :canceled | :malformed => :done
   }
@@ -56,11 +69,11 @@ fn handle_datagram(socket: net.Socket, datagram: Datagram, tree: Tree) {
 }
 
 // Returns true if it was canceled, and false if the socket failed.
-fn serve(socket: net.Socket, tree: Tree) -> Bool {
+fn serve(socket: net.Socket, allowed: [addr.Net], tree: Tree) -> Bool {
   tasks.workers<Datagram>(
     max_tasks: max_requests_in_progress,
     limits: tasks.request_limits,
-    () => next_datagram(socket),
+    () => next_datagram(socket, allowed),
     datagram => handle_datagram(socket, datagram, tree),
   )
   tasks.is_canceled()
@@ -72,7 +85,9 @@ fn main() -> u8 {
   _serving = serving.begin()
   socket = net.listen_udp(options.listen.host, options.listen.port)
   Console.line("listening on {options.listen}")
-  was_told_to_stop =
-    tasks.cancel_when(() => serve(socket, tree), () => { _ = Signal.wait_for_term() })
+  was_told_to_stop = tasks.cancel_when(
+    () => serve(socket, options.allow, tree),
+    () => { _ = Signal.wait_for_term() },
+  )
   if was_told_to_stop { 0 } else { io.report(1, "map-server: the socket failed") }
 }

@@ -18,16 +18,15 @@ const listings_file = """
 
 const seattle = Query { south: 47.5, west: -122.5, north: 47.7, east: -122.2 }
 
-fn with_server(scenario: fn()) {
-  scenarios.run(
-    main,
-    settings: ["--listen", "127.0.0.1:8090", "--listings", "homes.csv"],
-    files: [("homes.csv", listings_file)],
-    () => {
-      udp_connect_to("web", 8090)
-      scenario()
-    },
-  )
+fn with_server(scenario: fn()) { with_flags([], scenario) }
+
+fn with_flags(flags: [Str], scenario: fn()) {
+  var settings: List<Str> = ["--listen", "127.0.0.1:8090", "--listings", "homes.csv"]
+  settings.extend(flags)
+  scenarios.run(main, settings: settings, files: [("homes.csv", listings_file)], () => {
+    udp_connect_to("web", 8090)
+    scenario()
+  })
 }
 
 // Returns the reply, which is empty if there was none.
@@ -116,6 +115,16 @@ test "a datagram that isn't a request gets no reply" {
     expect send(request[..request.size - 1]).is_empty()
     expect send(concat([request, "x"])).is_empty()
     expect send(concat(["MAP!", request[4..]])).is_empty()
+    expect ask(Query {}).total == 6
+  })
+}
+
+test "a sender outside the allowed networks gets no reply" {
+  with_flags(["--allow", "10.0.0.0/8"], () => { expect send(Query {}.bytes()).is_empty() })
+}
+
+test "a sender in any of the allowed networks is answered" {
+  with_flags(["--allow", "10.0.0.0/8", "--allow", "127.0.0.0/8"], () => {
     expect ask(Query {}).total == 6
   })
 }
