@@ -14,6 +14,12 @@ data Row is csv.Csv {
   bedrooms: u8,
 }
 
+pub data MissingColumn { name: Text }
+
+pub MissingColumn is Shown {
+  fn text(self) -> LogLine { "there's no column named {@name}" }
+}
+
 pub data RepeatedId { line: Int }
 
 pub RepeatedId is Shown {
@@ -26,6 +32,12 @@ fn to_units(degrees: F64) -> Int {
 
 pub fn parse(text: Str) -> List<Home> {
   var reader = csv.named_reader(text, ','), homes = List<Home>(), ids = Set<u64>()
+
+  // Otherwise any file of one line, such as an error message, would pass for a list of no homes.
+  for name in csv.column_names<Row>() {
+    if not reader.names.has(name) { fail MissingColumn { name } }
+  }
+
   while reader.next() {
     row = reader.decode<Row>()
 

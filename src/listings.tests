@@ -18,6 +18,10 @@ test "every column's extremes are accepted" {
 
 test "a file may have no homes" { expect parse(header).is_empty() }
 
+test "a file without the header is rejected, even if it has no rows" {
+  expect failure(each("", "export failed\n")) == "there's no column named id"
+}
+
 test "a bad row rejects the file, and is named by its line" {
   row = each(
     "2,90.1,0,1,1",

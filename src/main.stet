@@ -1,6 +1,7 @@
 // map-server --listen HOST:PORT --listings FILE [--allow NETWORK]...
 //
-// A UDP server that summarizes the homes in a map view, in one datagram.
+// A UDP server that summarizes the homes in a map view, in one datagram. SIGHUP makes it read
+// the listings again.
 import addr
 import cli
 import cores
@@ -32,10 +33,25 @@ Options is cli.Cli { allow as "--allow" }
 
 data Datagram { sender: net.Peer, bytes: List<u8> }
 
+// A reload swaps the whole tree, and a request keeps the one that it began with.
+shared port Listings = Loaded { tree, replace }
+
+type Loaded { current: Tree }
+
+fn Loaded.tree(self) -> Tree { @current }
+
+fn Loaded.replace(edit self, take tree: Tree) { @current = tree }
+
 fn load(file: Path) -> Tree {
   text = io.read_text(file)
-  homes = listings.parse(text) catch e { fail settings.invalid("--listings", "{e}") }
-  Tree.new(homes)
+  serving.yielding(() => Tree.new(listings.parse(text))) catch e {
+    fail settings.invalid("--listings", "{e}")
+  }
+}
+
+// Only the signal says that a new file is complete, so this doesn't watch for changes.
+fn reload_on_sighup(file: Path) {
+  settings.on_reload([file], forever, _ => load(file), tree => Listings.replace(tree))
 }
 
 fn next_datagram(socket: net.Socket, allowed: [addr.Net]) -> tasks.Next<Datagram> {
@@ -54,7 +70,9 @@ fn next_datagram(socket: net.Socket, allowed: [addr.Net]) -> tasks.Next<Datagram
   }
 }
 
-fn handle_datagram(socket: net.Socket, datagram: Datagram, tree: Tree) {
+fn handle_datagram(socket: net.Socket, datagram: Datagram) {
+  tree = Listings.tree()
+
   // A filtered view of a whole country takes a while, so the work goes to a helper thread.
   outcome = tasks.limit_waits(
     request_timeout,
@@ -69,25 +87,28 @@ fn handle_datagram(socket: net.Socket, datagram: Datagram, tree: Tree) {
 }
 
 // Returns true if it was canceled, and false if the socket failed.
-fn serve(socket: net.Socket, allowed: [addr.Net], tree: Tree) -> Bool {
+fn serve(socket: net.Socket, allowed: [addr.Net]) -> Bool {
   tasks.workers<Datagram>(
     max_tasks: max_requests_in_progress,
     limits: tasks.request_limits,
     () => next_datagram(socket, allowed),
-    datagram => handle_datagram(socket, datagram, tree),
+    datagram => handle_datagram(socket, datagram),
   )
   tasks.is_canceled()
 }
 
 fn main() -> u8 {
   options = cli.read<Options>("map-server") catch e { return cli.report(e) }
-  tree = load(options.listings.path()) catch e { return io.report(2, "map-server: {e}") }
+  file = options.listings.path()
+  tree = load(file) catch e { return io.report(2, "map-server: {e}") }
   _serving = serving.begin()
   socket = net.listen_udp(options.listen.host, options.listen.port)
   Console.line("listening on {options.listen}")
-  was_told_to_stop = tasks.cancel_when(
-    () => serve(socket, options.allow, tree),
-    () => { _ = Signal.wait_for_term() },
-  )
-  if was_told_to_stop { 0 } else { io.report(1, "map-server: the socket failed") }
+  with Listings = Loaded { current: tree } {
+    was_told_to_stop = tasks.cancel_when(
+      () => tasks.cancel_when(() => serve(socket, options.allow), () => reload_on_sighup(file)),
+      () => { _ = Signal.wait_for_term() },
+    )
+    if was_told_to_stop { 0 } else { io.report(1, "map-server: the socket failed") }
+  }
 }

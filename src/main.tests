@@ -1,6 +1,8 @@
 // These tests run the real main on a simulated network and clock.
 import tasks
-import server/scenarios { checkpoint, send_sigterm, udp_connect_to, write_bytes }
+import server/scenarios {
+  checkpoint, reload_config, run_command, send_sigterm, udp_connect_to, write_bytes,
+}
 import ./client { Query, Summary, decode, refusal }
 
 with scenarios
@@ -126,6 +128,40 @@ test "a sender outside the allowed networks gets no reply" {
 test "a sender in any of the allowed networks is answered" {
   with_flags(["--allow", "10.0.0.0/8", "--allow", "127.0.0.0/8"], () => {
     expect ask(Query {}).total == 6
+  })
+}
+
+const one_home = "id,latitude,longitude,price,bedrooms\n9,1,2,300,4\n"
+
+test "SIGHUP replaces the listings, unless the new file is bad" {
+  with_server(() => {
+    since = checkpoint()
+    reload_config([("homes.csv", "{one_home}9,1,2,300,4\n")])
+    expect ask(Query {}).total == 6 and since.was_logged("line 3")
+
+    reload_config([("homes.csv", one_home)])
+    expect ask(Query {}).marks == [:pin(10_000_000, 20_000_000, 9, 300)]
+  })
+}
+
+test "a request during a reload sees all of the old listings or all of the new" {
+  with_server(() => {
+    (summary, _) = simulate(
+      only: [],
+      () => tasks.all(
+        () => decode(write_bytes("web", Query {}.bytes(), 10s).bytes()),
+        () => reload_config([("homes.csv", one_home)]),
+      ),
+    )
+    expect summary.total == 6 or summary.total == 1
+    expect ask(Query {}).total == 1
+  })
+}
+
+test "the server doesn't start without good listings" {
+  scenarios.run(main, autostart: false, files: [("bad.csv", "{one_home}oops\n")], () => {
+    result = run_command("--listen 127.0.0.1:8090 --listings {each("bad.csv", "missing.csv")}")
+    expect result.exit_code == 2 and result.stdout.is_empty()
   })
 }
 

@@ -3,12 +3,15 @@
 import math
 import os
 import random
+import signal
 import socket
 import struct
 import subprocess
+import time
 
 ADDRESS = ("127.0.0.1", int(os.environ["PORT"]))
 DEGREE = 10_000_000
+WORLD = [edge * DEGREE for edge in (-90, -180, 90, 180)]
 ANY_PRICE, ANY_BEDROOMS = (0, 2**32 - 1), (0, 255)
 HEADER_SIZE, MARKER_SIZE, MAX_DATAGRAM_SIZE = 15, 21, 65_507
 
@@ -93,21 +96,35 @@ def check_view(client, homes, degrees, prices, bedrooms, screen):
     return len(places)
 
 
+def ask_for_total(client):
+    client.send(request(WORLD, ANY_PRICE, ANY_BEDROOMS, (1280, 800, 32), 1200))
+    return int.from_bytes(client.recv(1 << 16)[9:13], "big")
+
+
 def check_recovery_from_flood(client):
-    world = [edge * DEGREE for edge in (-90, -180, 90, 180)]
     with socket.socket(socket.AF_INET, socket.SOCK_DGRAM) as flooder:
         for _ in range(100):
-            flooder.sendto(request(world, ANY_PRICE, (1, 5), (1280, 800, 32), 1200), ADDRESS)
+            flooder.sendto(request(WORLD, ANY_PRICE, (1, 5), (1280, 800, 32), 1200), ADDRESS)
 
     client.settimeout(3)
     for _ in range(10):
-        client.send(request(world, ANY_PRICE, ANY_BEDROOMS, (1280, 800, 32), 1200))
         try:
-            assert client.recv(1 << 16)[9:13] == struct.pack(">I", 1_000_000)
+            assert ask_for_total(client) == 1_000_001
             return
         except socket.timeout:
             pass  # A busy server may drop a request.
     raise AssertionError("the server didn't recover")
+
+
+def check_reload(client, server):
+    """Adds a home, and checks that every request is answered until it shows."""
+    with open("homes.csv", "a") as file:
+        file.write("1000000,0,0,1,1\n")
+    server.send_signal(signal.SIGHUP)
+
+    deadline = time.monotonic() + 60
+    while (total := ask_for_total(client)) != 1_000_001:
+        assert total == 1_000_000 and time.monotonic() < deadline
 
 
 def main():
@@ -130,6 +147,7 @@ def main():
             check_view(client, homes, view, ANY_PRICE, ANY_BEDROOMS, laptop)
             check_view(client, homes, view, (300_000, 900_000), (2, 4), laptop)
         assert check_view(client, homes, country, ANY_PRICE, (1, 5), (65_535, 65_535, 8)) == 3118
+        check_reload(client, server)
         check_recovery_from_flood(client)
 
         server.terminate()
