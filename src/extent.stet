@@ -16,7 +16,21 @@ pub fn Range.union(self, other: Range) -> Range {
   Range { low: min(@low, other.low), high: max(@high, other.high) }
 }
 
+// Whether this runs from the price of the cheapest of the homes to that of the dearest.
+pub spec fn Range.is_price_range_of(self, homes: [Home]) -> Bool {
+  (every home in homes { @low <= home.price <= @high })
+    and (any home in homes { home.price == @low })
+    and (any home in homes { home.price == @high })
+}
+
 pub data Extent { latitudes: Range, longitudes: Range, prices: Range, bedrooms: Range }
+
+pub spec fn Extent.holds(self, home: Home) -> Bool {
+  @latitudes.has(home.latitude)
+    and @longitudes.has(home.longitude)
+    and @prices.has(home.price)
+    and @bedrooms.has(home.bedrooms)
+}
 
 pub fn Extent.at(home: Home) -> Extent {
   Extent {
@@ -38,9 +52,17 @@ pub fn Extent.union(self, other: Extent) -> Extent {
 
 pub fn Extent.of(homes: [Home]) -> Extent {
   require not homes.is_empty()
+  claim every home in homes { result.holds(home) }
+  claim result.prices.is_price_range_of(homes)
 
   var extent = Extent.at(homes[0])
-  for home in homes { extent = extent.union(Extent.at(home)) }
+  for at, home in homes {
+    invariant every earlier in homes[..at] { extent.holds(earlier) }
+    invariant any cheapest in homes { cheapest.price == extent.prices.low }
+    invariant any dearest in homes { dearest.price == extent.prices.high }
+
+    extent = extent.union(Extent.at(home))
+  }
 
   extent
 }

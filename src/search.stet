@@ -26,6 +26,10 @@ pub fn Search.matches(self, home: Home) -> Bool {
 pub type Verdict = all_match | none_match | unknown
 
 pub fn Search.judge(self, extent: Extent) -> Verdict {
+  claim every home: Home {
+    if extent.holds(home) and result is not :unknown { @matches(home) == (result is :all_match) }
+  }
+
   View { south, west, north, east } = @view
   latitudes = Range { low: south, high: north }
   longitudes = extent.longitudes

@@ -16,6 +16,27 @@ pub type Group {
   pub readonly anchor: Home,
   parts: Parts,
 }
+  claim @count == homes_in(@parts).size
+  claim every home in homes_in(@parts) { @extent.holds(home) }
+  claim @extent.prices.is_price_range_of(homes_in(@parts))
+  claim homes_in(@parts).has(@anchor)
+  claim match @parts {
+    :leaf(homes) => homes.first() == @anchor
+    :fork(a, b) => @anchor == a.anchor or @anchor == b.anchor
+  }
+
+spec fn homes_in(parts: Parts) -> [Home] {
+  match parts {
+    :leaf(homes) => homes
+    :fork(a, b) => homes_in(a.parts) + homes_in(b.parts)
+  }
+}
+
+pub spec fn Group.homes(self) -> [Home] { homes_in(@parts) }
+
+pub spec fn homes_of(group: Frozen<Group>?) -> [Home] {
+  if group is some(found) { found.homes() } else { [] }
+}
 
 fn leaf(take homes: List<Home>) -> Frozen<Group> {
   require not homes.is_empty()
@@ -40,12 +61,29 @@ fn fork(take a: Frozen<Group>, take b: Frozen<Group>) -> Frozen<Group> {
 
 // Returns none if the homes are all at one spot, as the apartments in a tower are.
 fn cut_in_two(homes: [Home], extent: Extent) -> (List<Home>, List<Home>)? {
+  claim if result is some((near, far)) {
+    near.size > 0 and far.size > 0 and (near[0] == homes[0] or far[0] == homes[0])
+  }
+
+  claim if result is some((near, far)) {
+    near.size + far.size == homes.size and every home: Home {
+      near.count_of(home) + far.count_of(home) == homes.count_of(home)
+    }
+  }
+
   Extent { latitudes, longitudes, .. } = extent
   is_wide = longitudes.high - longitudes.low >= latitudes.high - latitudes.low
   side = if is_wide { longitudes } else { latitudes }
   middle = side.low + (side.high - side.low) / 2
   var near = List<Home>(), far = List<Home>()
-  for home in homes {
+  for at, home in homes {
+    invariant near.size + far.size == at
+    invariant every other: Home {
+      near.count_of(other) + far.count_of(other) == homes[..at].count_of(other)
+    }
+
+    invariant at == 0 or near.first() == homes[0] or far.first() == homes[0]
+
     coordinate: Int = if is_wide { home.longitude } else { home.latitude }
     if coordinate <= middle { near.push(home) } else { far.push(home) }
   }
@@ -56,6 +94,7 @@ fn cut_in_two(homes: [Home], extent: Extent) -> (List<Home>, List<Home>)? {
 // allow(may-not-terminate): each cut halves a side of under 2^32 units, so there are 64 at most.
 fn build(take homes: List<Home>, leaf_size: Size) -> Frozen<Group> {
   require not homes.is_empty()
+  claim every home: Home { result.homes().count_of(home) == (old homes).count_of(home) }
 
   if homes.size <= leaf_size { return leaf(homes) }
   (near, far) = cut_in_two(homes, Extent.of(homes)) else return leaf(homes)
@@ -65,6 +104,13 @@ fn build(take homes: List<Home>, leaf_size: Size) -> Frozen<Group> {
 // Splits a group in two, and returns the half that has its anchor first. Returns none if its homes
 // are all at one spot.
 pub fn Group.open(self) -> (Frozen<Group>, Frozen<Group>)? {
+  claim if result is some((a, b)) { a.anchor == @anchor and a.count + b.count == @count }
+  claim if result is some((a, b)) {
+    every home: Home {
+      a.homes().count_of(home) + b.homes().count_of(home) == @homes().count_of(home)
+    }
+  }
+
   (a, b) = match @parts {
     :fork(left, right) => (left, right)
     :leaf(homes) => {
@@ -77,6 +123,8 @@ pub fn Group.open(self) -> (Frozen<Group>, Frozen<Group>)? {
 }
 
 fn select_from(group: Frozen<Group>, search: Search) -> Frozen<Group>? {
+  claim homes_of(result) == group.homes().filter(home => search.matches(home))
+
   match search.judge(group.extent) {
     :all_match => return group
     :none_match => return none
@@ -98,11 +146,20 @@ fn select_from(group: Frozen<Group>, search: Search) -> Frozen<Group>? {
 
 pub type Tree { root: Frozen<Group>? }
 
+pub spec fn Tree.homes(self) -> [Home] { homes_of(@root) }
+
 pub fn Tree.new(take homes: List<Home>, leaf_size: Size = default_leaf_size) -> Tree {
+  // No listing is lost or repeated.
+  claim is_permutation(result.homes(), old homes)
+
   Tree { root: if homes.is_empty() { none } else { build(homes, leaf_size) } }
 }
 
 // Returns a group of just the homes that match, or none if no home does. So whatever is worked out
 // from the result can't depend on a home that was filtered out. Subtrees that match whole are
 // shared and not copied.
-pub fn Tree.select(self, search: Search) -> Frozen<Group>? { select_from(try @root, search) }
+pub fn Tree.select(self, search: Search) -> Frozen<Group>? {
+  claim homes_of(result) == @homes().filter(home => search.matches(home))
+
+  select_from(try @root, search)
+}
