@@ -1,5 +1,5 @@
 // The pixels that have markers, kept so that a marker that's in the way is quick to find.
-import ./screen { Length, Pixel, overlap }
+import ./screen { Length, Pixel, is_clear_of, overlap }
 
 // A cell is as large as a marker, so it holds one at most, and a marker can only overlap those in
 // the nine cells around it. Markers are numbered in the order they were added.
@@ -8,6 +8,7 @@ pub type Grid {
   pub readonly pixels: List<Pixel> = [],
   cells: Map<(Int, Int), Size> = Map(),
 }
+  claim every index, pixel in @pixels { @cells.get(cell_of(pixel, @marker_size)) == index }
 
 pub fn Grid.new(marker_size: Length) -> Grid { Grid { marker_size } }
 
@@ -17,12 +18,29 @@ fn cell_of(pixel: Pixel, marker_size: Length) -> (Int, Int) {
 
 fn distance_squared(a: Pixel, b: Pixel) -> Int { (a.x - b.x).pow(2) + (a.y - b.y).pow(2) }
 
+// Whether `pixel` overlaps no marker in the columns before `x`, or in that one above row `y`.
+spec fn Grid.is_clear_before(self, pixel: Pixel, x: Int, y: Int) -> Bool {
+  every other in @pixels {
+    (column, row) = cell_of(other, @marker_size)
+    if column < x or (column == x and row < y) { is_clear_of(pixel, other, @marker_size) }
+  }
+}
+
 // Returns the nearest of the markers that one at `pixel` would overlap.
 pub fn Grid.find_overlap(self, pixel: Pixel) -> Size? {
+  claim if result is some(index) { not is_clear_of(pixel, @pixels[index], @marker_size) }
+  claim if result is none {
+    every other in @pixels { is_clear_of(pixel, other, @marker_size) }
+  }
+
   (column, row) = cell_of(pixel, @marker_size)
   var nearest: Size? = none
   for x in column - 1..column + 2 {
+    invariant if nearest is none { @is_clear_before(pixel, x, row - 1) }
+
     for y in row - 1..row + 2 {
+      invariant if nearest is none { @is_clear_before(pixel, x, y) }
+
       index = @cells.get((x, y)) else continue
       other = @pixels[index]
       if not overlap(pixel, other, @marker_size) { continue }
@@ -38,8 +56,10 @@ pub fn Grid.find_overlap(self, pixel: Pixel) -> Size? {
   nearest
 }
 
-// The new marker mustn't overlap another.
 pub fn Grid.add(edit self, pixel: Pixel) {
+  proved require every other in @pixels { is_clear_of(pixel, other, @marker_size) }
+  claim @pixels == old @pixels + [pixel]
+
   @cells[cell_of(pixel, @marker_size)] = @pixels.size
   @pixels.push(pixel)
 }

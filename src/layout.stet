@@ -5,13 +5,26 @@
 // or is merged into the one that it would overlap. So markers never move or disappear, and a
 // smaller limit only stops the same work sooner.
 import ./grid { Grid }
-import ./marker { Marker }
-import ./screen { Screen }
+import ./home { Home }
+import ./marker { Marker, times_counted, total_count }
+import ./screen { Screen, is_clear_of }
 import ./tree { Group }
 
 pub data Layout {
   markers: List<Marker>,
   has_more_detail: Bool,  // whether a higher limit would give more markers
+}
+
+pub spec fn are_apart(markers: [Marker], screen: Screen) -> Bool {
+  every i in 0..markers.size {
+    every j in 0..i {
+      is_clear_of(
+        screen.pixel_of(markers[i].anchor()),
+        screen.pixel_of(markers[j].anchor()),
+        screen.marker_size,
+      )
+    }
+  }
 }
 
 // A group that's worth opening, which is `markers[marker].groups[slot]`.
@@ -34,6 +47,14 @@ fn offer(edit queue: Heap<Candidate>, screen: Screen, markers: [Marker], marker:
 // All of the homes have to be in the screen's view.
 pub fn lay_out(homes: Frozen<Group>, screen: Screen, max_markers: Size) -> Layout {
   require max_markers >= 1
+  claim every home: Home {
+    times_counted(result.markers, home) == homes.homes().count_of(home)
+  }
+
+  claim total_count(result.markers) == homes.count
+  claim result.markers.size <= max_markers
+  claim if result.has_more_detail { result.markers.size == max_markers }
+  claim are_apart(result.markers, screen)
 
   var markers: List<Marker> = [Marker { groups: [homes] }]
   var grid = Grid(screen.marker_size), queue = Heap<Candidate>()
@@ -41,22 +62,31 @@ pub fn lay_out(homes: Frozen<Group>, screen: Screen, max_markers: Size) -> Layou
   offer(edit queue, screen, markers, 0, 0)
 
   while queue.pop(is_more_spread_out) is some(Candidate { marker, slot, .. }) {
+    invariant every home: Home { times_counted(markers, home) == homes.homes().count_of(home) }
+    invariant total_count(markers) == homes.count
+    invariant markers.size <= max_markers and grid.pixels.size == markers.size
+    invariant grid.marker_size == screen.marker_size
+    invariant every i, each in markers { grid.pixels[i] == screen.pixel_of(each.anchor()) }
+    invariant are_apart(markers, screen)
+
     (staying, leaving) =
       markers[marker].groups[slot].open() else panic("a group with a spread isn't at one spot")
     pixel = screen.pixel_of(leaving.anchor)
-    if grid.find_overlap(pixel) is some(other) {
-      markers[other].groups.push(leaving)
-      offer(edit queue, screen, markers, other, markers[other].groups.size - 1)
-    } else if markers.size < max_markers {
-      markers.push(Marker { groups: [leaving] })
-      grid.add(pixel)
-      offer(edit queue, screen, markers, markers.size - 1, 0)
-    } else {
+    in_the_way = grid.find_overlap(pixel)
+    if in_the_way is none and markers.size == max_markers {
       return Layout { markers, has_more_detail: true }
     }
 
-    markers[marker].groups[slot] = staying
+    markers[marker].shrink(slot, staying)
     offer(edit queue, screen, markers, marker, slot)
+    if in_the_way is some(other) {
+      markers[other].merge(leaving)
+      offer(edit queue, screen, markers, other, markers[other].groups.size - 1)
+    } else {
+      markers.push(Marker { groups: [leaving] })
+      grid.add(pixel)
+      offer(edit queue, screen, markers, markers.size - 1, 0)
+    }
   }
 
   Layout { markers, has_more_detail: false }

@@ -1,6 +1,6 @@
 import ./home { Home, Longitude }
 import ./samples { Level, SampleHome, SampleSearch, homes_from }
-import ./screen { Length, overlap }
+import ./screen { overlap }
 import ./tree { Tree }
 
 const no_limit = 10_000

@@ -6,14 +6,73 @@ import ./tree { Group }
 // The first group gives the marker its place, and the others were merged into it.
 pub data Marker { groups: List<Frozen<Group>> } where not groups.is_empty()
 
-// The home that the marker is drawn at. A pin has no other.
-pub fn Marker.anchor(self) -> Home { @groups[0].anchor }
+pub spec fn Marker.homes(self) -> [Home] { @groups.flat_map(group => group.homes()) }
 
-pub fn Marker.count(self) -> Int { @groups.sum(group => group.count) }
+// What's counted in a marker is what's counted in its groups.
+proof fn counts_add_up(groups: [Frozen<Group>]) {
+  claim groups.flat_map(group => group.homes()).size == groups.sum(group => group.count)
+  claim every home: Home {
+    groups.flat_map(group => group.homes()).count_of(home)
+      == groups.sum(group => group.homes().count_of(home))
+  }
+}
+
+// The home that the marker is drawn at. A pin has no other.
+pub fn Marker.anchor(self) -> Home {
+  claim @homes().has(result)
+
+  @groups[0].anchor
+}
+
+pub fn Marker.count(self) -> Int {
+  claim result == @homes().size
+
+  proof counts_add_up(@groups)
+  @groups.sum(group => group.count)
+}
 
 pub fn Marker.prices(self) -> Range {
+  claim result.is_price_range_of(@homes())
+
   var prices = @groups[0].extent.prices
-  for group in @groups { prices = prices.union(group.extent.prices) }
+  for at, group in @groups {
+    invariant every earlier in @groups[..at] { prices.covers(earlier.extent.prices) }
+    invariant any cheapest in @groups { cheapest.extent.prices.low == prices.low }
+    invariant any dearest in @groups { dearest.extent.prices.high == prices.high }
+
+    prices = prices.union(group.extent.prices)
+  }
 
   prices
 }
+
+pub fn Marker.merge(edit self, take group: Frozen<Group>) {
+  claim @anchor() == old @anchor() and @homes() == old @homes() + (old group).homes()
+
+  @groups.push(group)
+}
+
+// Keeps just a part of the group at `slot`.
+pub fn Marker.shrink(edit self, slot: Size, take part: Frozen<Group>) {
+  require slot < @groups.size
+  proved require part.anchor == @groups[slot].anchor
+  claim @anchor() == old @anchor()
+  claim @homes().size == (old @homes()).size - (old @groups[slot]).count + (old part).count
+  claim every home: Home {
+    @homes().count_of(home)
+      == (old @homes()).count_of(home)
+        - (old @groups[slot]).homes().count_of(home)
+        + (old part).homes().count_of(home)
+  }
+
+  proof counts_add_up(@groups)
+  @groups[slot] = part
+  proof counts_add_up(@groups)
+}
+
+// How many times the markers count this home, between them.
+pub spec fn times_counted(markers: [Marker], home: Home) -> Int {
+  markers.sum(marker => marker.homes().count_of(home))
+}
+
+pub spec fn total_count(markers: [Marker]) -> Int { markers.sum(marker => marker.homes().size) }

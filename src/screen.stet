@@ -83,7 +83,17 @@ pub fn Screen.spread_of(self, extent: Extent) -> Spread {
   }
 }
 
+// Whether a marker at one pixel is wholly beside or above a marker at the other.
+pub spec fn is_clear_of(a: Pixel, b: Pixel, marker_size: Int) -> Bool {
+  a.x + marker_size <= b.x
+    or b.x + marker_size <= a.x
+    or a.y + marker_size <= b.y
+    or b.y + marker_size <= a.y
+}
+
 // Whether markers at these two pixels would overlap. Squares that only touch don't.
 pub fn overlap(a: Pixel, b: Pixel, marker_size: Length) -> Bool {
+  claim result == not is_clear_of(a, b, marker_size)
+
   (a.x - b.x).abs() < marker_size and (a.y - b.y).abs() < marker_size
 }
