@@ -1,9 +1,9 @@
 // The bytes of requests and replies. README.md has their layout.
 import cursor
 import ./extent { Range }
-import ./home { Latitude, Longitude }
+import ./home { Home, Latitude, Longitude }
 import ./layout { Layout }
-import ./marker { Marker }
+import ./marker { Marker, total_count }
 import ./screen { Length, Screen }
 import ./search { Search, View }
 
@@ -47,6 +47,9 @@ pub data Request {
 
 // Returns none if the datagram isn't a request.
 pub fn parse_request(datagram: [u8]) -> Request? {
+  claim (result is not none) == (datagram.size == 42 and datagram.starts_with("MAP?"))
+  claim if result is some(request) { datagram.be16(40) == request.byte_limit }
+
   if datagram.size != request_size { return none }
   var fields = cursor.new(try datagram.strip_prefix(request_tag))
   read_request(edit fields) catch _ { panic("a request's size covers its fields") }
@@ -106,7 +109,24 @@ fn begin_reply(id: u32, status: u8) -> List<u8> {
 
 pub fn encode_refusal(id: u32, refusal: Refusal) -> List<u8> { begin_reply(id, refusal.status) }
 
-fn put_marker(edit bytes: List<u8>, marker: Marker) {
+// Whether a client that reads these bytes learns the truth about the marker's homes.
+pub spec fn describes(record: [u8], homes: [Home]) -> Bool {
+  if homes.size == 1 {
+    record.get(0) == 0 and record.be64(9) == homes[0].id and record.be32(17) == homes[0].price
+  } else {
+    record.get(0) == 1
+      and record.be32(9) is some(count)
+      and count == homes.size
+      and record.be32(13) is some(low)
+      and record.be32(17) is some(high)
+      and Range { low, high }.is_price_range_of(homes)
+  }
+}
+
+fn encode_marker(marker: Marker) -> List<u8> {
+  claim result.size == marker_bytes and describes(result, marker.homes())
+
+  var bytes = List<u8>()
   (anchor, count) = (marker.anchor(), marker.count())
   bytes.push(if count == 1 { kind_pin } else { kind_cluster })
   bytes.put_be32(u32.wrap(anchor.latitude))
@@ -120,14 +140,28 @@ fn put_marker(edit bytes: List<u8>, marker: Marker) {
     bytes.put_be32(u32(prices.low))
     bytes.put_be32(u32(prices.high))
   }
+
+  bytes
 }
 
 pub fn encode_layout(id: u32, layout: Layout) -> List<u8> {
+  claim result.size == 15 + 21 * layout.markers.size
+  claim result.be32(9) is some(total) and total == total_count(layout.markers)
+  claim every i, marker in layout.markers { describes(result[15 + 21 * i..][..21], marker.homes()) }
+
   var bytes =
     begin_reply(id, if layout.has_more_detail { status_has_more_detail } else { status_complete })
   bytes.put_be32(u32(layout.markers.sum(marker => marker.count())))
   bytes.put_be16(u16(layout.markers.size))
-  for marker in layout.markers { put_marker(edit bytes, marker) }
+  spec header = bytes
+  for done, marker in layout.markers {
+    invariant bytes.size == 15 + 21 * done and bytes[..15] == header
+    invariant every i in 0..done {
+      describes(bytes[15 + 21 * i..][..21], layout.markers[i].homes())
+    }
+
+    bytes.append(encode_marker(marker))
+  }
 
   bytes
 }
