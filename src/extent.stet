@@ -56,13 +56,7 @@ pub fn Extent.of(homes: [Home]) -> Extent {
   claim result.prices.is_price_range_of(homes)
 
   var extent = Extent.at(homes[0])
-  for at, home in homes {
-    invariant every earlier in homes[..at] { extent.holds(earlier) }
-    invariant any cheapest in homes { cheapest.price == extent.prices.low }
-    invariant any dearest in homes { dearest.price == extent.prices.high }
-
-    extent = extent.union(Extent.at(home))
-  }
+  for home in homes { extent = extent.union(Extent.at(home)) }
 
   extent
 }

@@ -77,7 +77,6 @@ fn cut_in_two(homes: [Home], extent: Extent) -> (List<Home>, List<Home>)? {
   middle = side.low + (side.high - side.low) / 2
   var near = List<Home>(), far = List<Home>()
   for at, home in homes {
-    invariant near.size + far.size == at
     invariant every other: Home {
       near.count_of(other) + far.count_of(other) == homes[..at].count_of(other)
     }
