@@ -13,3 +13,15 @@ A *marker* is a pin or a cluster.
 4. A smaller byte limit never changes the total, and never gives me more markers.
 5. No two markers overlap on my screen.
 6. If there's room in the reply, a home that overlaps no other gets its own pin.
+
+## Other rules
+- A cluster is drawn at one of its own homes, toward where they're thickest, and not at their average. So it's never in a lake.
+- A higher byte limit keeps every marker's place, and adds more after them.
+- Two markers overlap if they're less than a marker's size apart both across and down, in whole pixels. One that would overlap several is merged into the nearest.
+- Homes at the same spot, such as a tower's apartments, are one cluster at any zoom.
+- Homes beyond Web Mercator's 85.05° are counted, and drawn as if they were at that latitude.
+- Longitudes 180 and -180 are compared as different numbers, so a view that ends at one doesn't include a home listed at the other.
+- A price is a whole number up to 4,294,967,295, in one currency. Bedrooms are a whole number up to 255. Every home needs both.
+- The CSV's columns may be in any order, and others are ignored. Its coordinates are rounded to seven decimal places.
+- One reply never mixes the listings from before and after a reload.
+- The server works on 64 requests at once, and more wait in the socket's buffer. One that isn't finished two seconds after it's taken up is logged, and gets no reply.

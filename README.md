@@ -1,3 +1,81 @@
 # A Map in One Packet
 
-A UDP server that summarizes the property listings in a map view. SPEC.md describes it.
+A UDP server that summarizes the property listings in a map view as pins and clusters, with as much detail as one reply can hold. It descends a spatial tree, opens the groups that are most spread out on screen first, and merges markers that would overlap. (A *marker* is a pin or a cluster.)
+
+## Running it
+
+    stet build
+    tmp/main --listen 127.0.0.1:9000 --listings examples/homes.csv
+
+Then, in another terminal, ask about the same view with two byte limits:
+
+    $ python3 examples/ask.py 1200
+    6 homes in 99 bytes
+    47.6101, -122.3421: 2 homes from 810000 to 1250000
+    47.5612, -122.3870: home 106 for 760000
+    47.5480, -122.2750: home 108 for 615000
+    47.6687, -122.3847: 2 homes from 689000 to 935000
+    $ python3 examples/ask.py 60
+    6 homes in 57 bytes
+    47.6101, -122.3421: 4 homes from 689000 to 1250000
+    47.5612, -122.3870: 2 homes from 615000 to 760000
+
+- **The listings** are a CSV file with the columns `id`, `latitude`, `longitude` (in degrees), `price` and `bedrooms`. SIGHUP reads it again while the server keeps answering. A bad row or a repeated id rejects the whole file: at startup the server exits with 2, and on a reload it logs why and keeps the old listings.
+- **Only this machine is answered,** unless you name the web tier's networks, as in `--allow 10.1.0.0/16 --allow 127.0.0.0/8`. Replies are much larger than requests and UDP senders can be forged, so keep the port off the internet.
+
+## The protocol
+
+A request is one datagram of 42 bytes, and anything else is ignored. Numbers are big-endian, coordinates are in ten-millionths of a degree, and every range includes both ends. Requests change nothing, so if a reply is lost, ask again.
+
+| Offset | Type | Request field |
+|-|-|-|
+| 0 | 4 bytes | `MAP?` |
+| 4 | u32 | An id, which the reply repeats. Replies can come out of order |
+| 8 | 4 × i32 | The view's south, west, north and east. If west > east, it crosses the 180th meridian |
+| 24 | 2 × u32 | The lowest and highest price |
+| 32 | 2 × u8 | The fewest and most bedrooms |
+| 34 | 3 × u16 | The map's width and height, and a marker's size, in pixels |
+| 40 | u16 | The byte limit. 1,200 holds 56 markers, and crosses most networks in one piece |
+
+| Offset | Type | Reply field |
+|-|-|-|
+| 0 | 4 bytes | `MAP!` |
+| 4 | u32 | The request's id |
+| 8 | u8 | The status. A refusal ends here |
+| 9 | u32 | The total number of matching homes |
+| 13 | u16 | The number of markers |
+| 15 | 21 bytes each | A pin: u8 0, i32 latitude, i32 longitude, u64 id, u32 price. A cluster: u8 1, i32 latitude, i32 longitude, u32 count, u32 lowest price, u32 highest price |
+
+| Status | Meaning |
+|-|-|
+| 0 | This is all the detail that the screen can show |
+| 1 | A higher byte limit would give more markers, up to UDP's own limit of 65,507 bytes |
+| 2 | Refused: a coordinate is off the globe, or south > north |
+| 3 | Refused: a filter's low end is above its high end |
+| 4 | Refused: a size in pixels is 0 |
+| 5 | Refused: the byte limit is under 36. Under 9, not even a refusal is sent |
+
+## What's proved, and what's tested
+
+These are proved, for any listings and any request whose handling finishes without a panic:
+- Each matching home is counted in exactly one marker, and no other home is counted.
+- A cluster's bytes give the number of its homes and their lowest and highest price. A pin's give its home's id and price.
+- A reply is never larger than the request's byte limit, or than one datagram.
+- A request that isn't refused gets a total that's the number of matching homes, whatever its byte limit.
+- No two markers overlap at the pixels that the server works out for them.
+
+The rest is only tested:
+- Reading the CSV, reading a request's view and filters, which homes those match, and which requests are refused.
+- The projection to pixels, and the coordinates in a reply.
+- That the most spread-out group opens first, that a reply is as full as it can be, that a smaller limit never gives more markers, and that a home that overlaps no other gets its own pin if there's room.
+- The socket, `--allow`, reloads and shutdown. test/million_homes.py checks the built server against a plain scan of a million homes, and floods it.
+
+Indexes and arithmetic that aren't proved safe are checked at run time, where a failure ends only that request. Dropping a request after two seconds was only tried by hand.
+
+## Speed
+
+With a million homes on four cores, it starts in under a second and holds about 60 MB, or 240 MB during a reload. A reply takes about 0.2 ms with no filters, 2 ms for a filtered city of 70,000 homes, and 30 ms for a filtered view of them all. The worst request found, for a map one pixel wide with one-pixel markers, takes a second and 160 MB.
+
+## The code
+
+In src/, main.stet has the socket and the flags, and answer.stet takes a datagram to its reply. On the way, protocol.stet reads and writes the bytes, tree.stet selects the matching homes, and layout.stet chooses the markers.
