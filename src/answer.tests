@@ -41,6 +41,13 @@ test "a view with no homes gets no markers" {
   expect decode(reply) == client.Summary { id: 7, status: 0, total: 0, marks: [] }
 }
 
+test "an answer and a refusal both repeat all four bytes of the request's id" {
+  id: u32 = each(0, 0x0102_0304, 0xfedc_ba98, 0xffff_ffff)
+  request = client.Query { id, byte_limit: each(1200, 35) }.bytes()
+  reply = reply_to(request, square_of_homes(2)) else panic("it's a request")
+  expect reply[4..8] == id.be_bytes()
+}
+
 test "whatever is changed in a request, its reply is within its limit" (
   samples: List<SampleHome>,
   changes: List<(u8, u8)>,

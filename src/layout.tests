@@ -1,6 +1,7 @@
-import ./home { Home, Longitude }
+import ./home { Home, Latitude, Longitude }
 import ./samples { Level, SampleHome, SampleSearch, homes_from }
 import ./screen { overlap }
+import ./search { Search, View }
 import ./tree { Tree }
 
 const no_limit = 10_000
@@ -39,6 +40,54 @@ test "homes that would overlap are merged, even from different halves of the tre
 test "a home that overlaps two markers joins the nearer" {
   expect along_equator([0, 0, 0, 7, 16, 16], no_limit) == [(0, 4), (16, 2)]
   expect along_equator([0, 0, 0, 9, 16, 16], no_limit) == [(0, 3), (16, 3)]
+}
+
+// Lays out homes that are drawn at these pixels, where a marker is ten wide. The view is so small
+// and so near the equator that its rows are evenly spaced. Each marker is given as its x, its y and
+// its count, in the reply's order.
+fn at_pixels(pixels: [(Int, Int)], max_markers: Size) -> List<(Int, Int, Int)> {
+  homes = List.filled_by(pixels.size, i => Home {
+    id: u64(i),
+    latitude: Latitude(999_500 - pixels[i].1 * 1000),
+    longitude: Longitude(500 + pixels[i].0 * 1000),
+    price: 1,
+    bedrooms: 1,
+  })
+
+  view = View { south: 0, west: 0, north: 1_000_000, east: 1_000_000 }
+  search = Search { ..SampleSearch {}.search(), view }
+  group = Tree.new(homes, 1).select(search) else panic("every home matches")
+  lay_out(group, Screen(view, 1000, 1000, 10), max_markers).markers.map(marker => {
+    (x, y) = pixels[Int(marker.anchor().id)]
+    (x, y, marker.count())
+  })
+}
+
+// Which of two towns is opened first, when each is a pair of homes this far apart across and down.
+fn first_opened(western: (Int, Int), eastern: (Int, Int)) -> Str {
+  pixels = [(0, 0), western, (800, 0), (800 + eastern.0, eastern.1)]
+  if at_pixels(pixels, 3)[2].0 < 800 { "western" } else { "eastern" }
+}
+
+test "a group's spread is its diagonal, so a north-south coast counts like an east-west one" {
+  (wider, narrower) = each(
+    ((0, 100), (99, 0)),
+    ((100, 0), (0, 99)),
+    ((0, 100), (0, 99)),
+    ((60, 80), (99, 0)),   // Its diagonal is 100, though each of its sides is shorter than 99.
+    ((0, 101), (60, 80)),  // Their sum is longer than 101.
+  )
+  expect first_opened(wider, narrower) == "western"
+  expect first_opened(narrower, wider) == "eastern"
+}
+
+// The tree puts the lone home with the eastern town, so it has to be merged once that's opened.
+test "a home that leaves its group between two markers joins the nearer, above or below" {
+  towns = [(0, 1), (0, 1), (0, 17), (0, 17)]
+  expect at_pixels(towns + [(9, 8), (17, 18), (17, 18)], no_limit).sorted()
+    == [(0, 1, 3), (0, 17, 2), (17, 18, 2)]
+  expect at_pixels(towns + [(9, 10), (17, 0), (17, 0)], no_limit).sorted()
+    == [(0, 1, 2), (0, 17, 3), (17, 0, 2)]
 }
 
 // On a screen of 120 pixels, the samples' columns are 10 apart.

@@ -88,12 +88,12 @@ test "clients that ask at once each get their own answer" {
   with_server(() => {
     for i in 0..4 { udp_connect_to("web-{i}", 8090) }
     summaries = simulate(only: [], () => tasks.map_index(4, i => {
-      query = Query { id: u32(i), min_bedrooms: u8(i + 1) }
+      query = Query { id: u32(0xa1b2_c3d0 + i), min_bedrooms: u8(i + 1) }
       decode(write_bytes("web-{i}", query.bytes(), 10s).bytes())
     }))
 
     expect summaries.map(summary => (Int(summary.id), Int(summary.total)))
-      == [(0, 6), (1, 5), (2, 3), (3, 1)]
+      == [(0xa1b2_c3d0, 6), (0xa1b2_c3d1, 5), (0xa1b2_c3d2, 3), (0xa1b2_c3d3, 1)]
   })
 }
 
