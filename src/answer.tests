@@ -1,6 +1,7 @@
 import ./client { decode, refusal }
 import ./home { Home, Latitude, Longitude }
-import ./samples { SampleHome, homes_from }
+import ./samples { Level, SampleHome, homes_from }
+import ./towns { Region }
 
 // A square of homes, one degree apart.
 fn square_of_homes(side: Size) -> Tree {
@@ -59,4 +60,51 @@ test "whatever is changed in a request, its reply is within its limit" (
   reply = reply_to(request, Tree.new(homes_from(samples), 2))
   expect (reply is none) == (byte_limit < 9)
   expect (reply?.size else 0) <= byte_limit
+}
+
+fn ask(query: client.Query, tree: Tree) -> client.Summary {
+  decode(reply_to(query.bytes(), tree) else panic("it's a request"))
+}
+
+fn wanted_homes(region: Region) -> List<Home> {
+  region.homes.filter(home => {
+    region.query.wants((home.latitude, home.longitude), home.price, home.bedrooms)
+  })
+}
+
+test "at any zoom, markers are at wanted homes and apart, and a lone home has its pin" (
+  seed: u32,
+  leaf_size: Level,
+) {
+  region = Region.from_seed(seed)
+  summary = ask(region.query, Tree.new(region.homes, leaf_size * leaf_size))
+  wanted = wanted_homes(region)
+  expect summary.id == region.query.id and summary.status == 0 and summary.total == wanted.size
+
+  homes_at = wanted.map(home => (i32(home.latitude), i32(home.longitude)))
+  marks_at = summary.marks.map(mark => mark.place())
+  expect marks_at.all(place => homes_at.has(place))
+  expect not region.query.are_alone(marks_at).has(false)
+  for i, is_alone in region.query.are_alone(homes_at) {
+    Home { id, latitude, longitude, price, .. } = wanted[i]
+    if is_alone {
+      expect summary.marks.has(:pin(latitude, longitude, id, price))
+    }
+  }
+}
+
+test "at any zoom, a smaller limit keeps the total and the first of the same places" (
+  seed: u32,
+  leaf_size: Level,
+) {
+  region = Region.from_seed(seed)
+  tree = Tree.new(region.homes, leaf_size * leaf_size)
+  full = ask(region.query, tree)
+  places = full.marks.map(mark => mark.place())
+  for room in [1, 2, places.size / 2, places.size - 1, places.size].filter(room => room >= 1) {
+    limited = ask(client.Query { ..region.query, byte_limit: u16(15 + 21 * room) }, tree)
+    expect limited.total == full.total
+    expect limited.marks.map(mark => mark.place()) == places.first_items(room)
+    expect limited.status == if room < places.size { 1 } else { 0 }
+  }
 }

@@ -1,5 +1,6 @@
 // The web tier's side of the protocol, for tests. It uses none of the server's code.
 import cursor
+import math { pi }
 
 // By default, this asks for every home in the world. Coordinates are in degrees.
 pub data Query {
@@ -18,12 +19,12 @@ pub data Query {
   byte_limit: u16 = 1200,
 }
 
+fn to_units(degrees: F64) -> Int { (degrees * 1e7).round().to_int() else panic("it's finite") }
+
 pub fn Query.bytes(self) -> List<u8> {
   var bytes = copy "MAP?".bytes
   bytes.put_be32(@id)
-  for degrees in [@south, @west, @north, @east] {
-    bytes.put_be32(u32.wrap((degrees * 1e7).round().to_int() else panic("it's finite")))
-  }
+  for degrees in [@south, @west, @north, @east] { bytes.put_be32(u32.wrap(to_units(degrees))) }
 
   bytes.put_be32(@min_price)
   bytes.put_be32(@max_price)
@@ -31,6 +32,41 @@ pub fn Query.bytes(self) -> List<u8> {
   for number in [@width, @height, @marker_size, @byte_limit] { bytes.put_be16(number) }
 
   bytes
+}
+
+// A latitude and a longitude, in ten-millionths of a degree.
+pub type Place = (i32, i32)
+
+fn Query.east_of_edge(self, longitude: Int) -> Int {
+  distance = longitude - to_units(@west)
+  if distance < 0 { distance + to_units(360.0) } else { distance }
+}
+
+pub fn Query.wants(self, place: Place, price: u32, bedrooms: u8) -> Bool {
+  to_units(@south) <= place.0 <= to_units(@north)
+    and @east_of_edge(place.1) <= @east_of_edge(to_units(@east))
+    and @min_price <= price <= @max_price
+    and @min_bedrooms <= bedrooms <= @max_bedrooms
+}
+
+// The server's map is in whole units too, which shows on a view that's a few centimeters high.
+fn mercator(degrees: F64) -> Int {
+  radians = degrees.clamp(-85.0511287798, 85.0511287798).to_radians()
+  to_units((pi / 4.0 + radians / 2.0).tan().ln().to_degrees())
+}
+
+fn Query.draw(self, place: Place) -> (Int, Int) {
+  (across, down) = (@east_of_edge(to_units(@east)), mercator(@north) - mercator(@south))
+  (
+    @east_of_edge(place.1) * @width / max(across, 1),
+    (mercator(@north) - mercator(F64(place.0) / 1e7)) * @height / max(down, 1),
+  )
+}
+
+// For each of these places, whether a marker there would overlap none at the others.
+pub fn Query.are_alone(self, places: [Place]) -> List<Bool> {
+  pixels = places.map(place => @draw(place))
+  pixels.map(a => pixels.count(b => max((a.0 - b.0).abs(), (a.1 - b.1).abs()) < @marker_size) == 1)
 }
 
 pub type Mark =
@@ -41,6 +77,13 @@ pub fn Mark.count(self) -> Int {
   match self {
     :pin(_, _, _, _) => 1
     :cluster(_, _, count, _, _) => count
+  }
+}
+
+pub fn Mark.place(self) -> Place {
+  match self {
+    :pin(latitude, longitude, _, _) | :cluster(latitude, longitude, _, _, _) =>
+      (latitude, longitude)
   }
 }
 
