@@ -71,13 +71,13 @@ fn next_datagram(socket: net.Socket, allowed: [addr.Net]) -> tasks.Next<Datagram
 }
 
 fn handle_datagram(socket: net.Socket, datagram: Datagram) {
-  tree = Listings.tree()
+  outcome = tasks.limit_waits(request_timeout, () => {
+    tree = Listings.tree()
 
-  // A filtered view of a whole country takes a while, so the work goes to a helper thread.
-  outcome = tasks.limit_waits(
-    request_timeout,
-    () => cores.compute(() => answer.reply_to(datagram.bytes, tree)),
-  )
+    // A filtered view of a whole country takes a while, so the work goes to a helper thread.
+    cores.compute(() => answer.reply_to(datagram.bytes, tree))
+  })
+
   match outcome {
     // A reply that can't be sent is like one that's lost on the way: the client asks again.
     some(some(reply)) => _ = Udp.reply(socket, datagram.sender, reply)

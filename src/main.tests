@@ -1,4 +1,5 @@
 // These tests run the real main on a simulated network and clock.
+import sim
 import tasks
 import server/scenarios {
   checkpoint, reload_config, run_command, send_sigterm, udp_connect_to, write_bytes,
@@ -171,4 +172,37 @@ test "a shutdown is prompt and clean" {
     send_sigterm()
     expect since.exit_codes() == [0] and checkpoint().at - since.at < 1000
   })
+}
+
+// Work takes no time in a simulation, so the time goes on fetching the listings.
+shared type SlowListings { delay: Duration }
+
+SlowListings is Listings {
+  fn tree(edit self) -> Tree {
+    Sim.delay(replace(edit @delay, 0s).ms())
+    Tree.new([])
+  }
+
+  fn replace(edit self, take _tree: Tree) {}
+}
+
+fn serve_slowly(delay: Duration) -> u8 {
+  socket = net.listen_udp("127.0.0.1", 8090) catch _ { return 1 }
+  with Listings = SlowListings { delay } {
+    if serve(socket, []) { 0 } else { 1 }
+  }
+}
+
+test "a request is dropped and logged if it takes two seconds, and the next is answered" {
+  (delay, is_dropped) = each((1900ms, false), (2100ms, true))
+  scenarios.run(
+    () => serve_slowly(delay),
+    () => {
+      udp_connect_to("web", 8090)
+      since = checkpoint()
+      expect write_bytes("web", Query {}.bytes(), 10s).bytes().is_empty() == is_dropped
+      expect since.was_logged("dropped a request") == is_dropped
+      expect ask(Query {}).total == 0
+    },
+  )
 }

@@ -2,6 +2,7 @@
 """Runs the built server on a million homes, and checks its replies against a plain scan."""
 import math
 import os
+import pathlib
 import random
 import signal
 import socket
@@ -116,6 +117,34 @@ def check_recovery_from_flood(client):
     raise AssertionError("the server didn't recover")
 
 
+def cpu_ticks(process):
+    with open(f"/proc/{process.pid}/stat") as file:
+        return sum(map(int, file.read().split()[13:15]))
+
+
+def check_timeout(client, server, degrees):
+    """Freezes the server early in its slowest request, so it's late on any machine."""
+    if not os.path.exists("/proc/self/stat"):
+        return print("skipped the timeout, since only /proc shows when the work has begun")
+
+    idle, deadline = cpu_ticks(server), time.monotonic() + 60
+    view, sliver = [edge * DEGREE for edge in degrees], (1, 3000, 1)
+    client.send(request(view, ANY_PRICE, ANY_BEDROOMS, sliver, 65_535))
+    while cpu_ticks(server) < idle + 3:
+        assert time.monotonic() < deadline
+        time.sleep(0.001)
+    server.send_signal(signal.SIGSTOP)
+    time.sleep(2.1)
+    server.send_signal(signal.SIGCONT)
+
+    while "dropped a request" not in pathlib.Path("server.log").read_text():
+        assert time.monotonic() < deadline
+        time.sleep(0.01)
+
+    # A late reply would be read here, in place of this one.
+    assert ask_for_total(client) == 1_000_000
+
+
 def check_reload(client, server):
     """Adds a home, and checks that every request is answered until it shows."""
     with open("homes.csv", "a") as file:
@@ -134,7 +163,8 @@ def main():
         file.writelines(f"{n},{y / DEGREE},{x / DEGREE},{p},{b}\n" for n, y, x, p, b in homes)
 
     command = [os.environ["PROGRAM"], "--listen", "%s:%d" % ADDRESS, "--listings", "homes.csv"]
-    server = subprocess.Popen(command, stdout=subprocess.PIPE)
+    with open("server.log", "w") as log:
+        server = subprocess.Popen(command, stdout=subprocess.PIPE, stderr=log)
     try:
         assert server.stdout.readline().startswith(b"listening")
         client = socket.socket(socket.AF_INET, socket.SOCK_DGRAM)
@@ -147,6 +177,7 @@ def main():
             check_view(client, homes, view, ANY_PRICE, ANY_BEDROOMS, laptop)
             check_view(client, homes, view, (300_000, 900_000), (2, 4), laptop)
         assert check_view(client, homes, country, ANY_PRICE, (1, 5), (65_535, 65_535, 8)) == 3118
+        check_timeout(client, server, country)
         check_reload(client, server)
         check_recovery_from_flood(client)
 
@@ -154,6 +185,7 @@ def main():
         assert server.wait(10) == 0
     finally:
         server.kill()
+        print(pathlib.Path("server.log").read_text(), end="")
 
 
 main()
