@@ -4,6 +4,7 @@ import ./layout { Layout, are_apart, lay_out }
 import ./marker { times_counted, total_count }
 import ./protocol { Query }
 import ./tree { Tree }
+import ./wire { asked_in, is_reply, is_request, is_valid_request, total_in }
 
 fn summarize(tree: Tree, query: Query) -> Layout {
   // Each listing that matches is counted once, and no other is counted at all.
@@ -27,12 +28,19 @@ pub fn reply_to(datagram: [u8], tree: Tree) -> List<u8>? {
     datagram.be16(40) is some(byte_limit) and reply.size <= byte_limit and reply.size <= 65_507
   }
 
-  // A request that makes sense is answered, and its total depends only on its view and filters.
-  claim if protocol.parse_request(datagram) is some(asked)
-      and (some(asked.query()) catch _ { none }) is some(checked) {
+  // Only a request gets a reply, and every request does if its limit holds a refusal.
+  claim (result is not none) == (is_request(datagram) and asked_in(datagram).byte_limit >= 9)
+
+  // A request that makes no sense is refused, with its id and the reason.
+  claim if result is some(reply) and asked_in(datagram).refusal() is some(status) {
+    reply.size == 9 and is_reply(reply, asked_in(datagram).id, status)
+  }
+
+  // Any other is answered, and its total depends only on its view and filters.
+  claim if is_valid_request(datagram) {
     result is some(reply)
-      and reply.be32(9) is some(total)
-      and total == tree.homes().count(home => checked.search.matches(home))
+      and reply.size >= 15
+      and total_in(reply) == tree.homes().count(home => asked_in(datagram).wants(home))
   }
 
   request = try protocol.parse_request(datagram)

@@ -6,6 +6,7 @@ import ./layout { Layout }
 import ./marker { Marker, total_count }
 import ./screen { Length, Screen }
 import ./search { Search, View }
+import ./wire { Asked }
 
 // The tags differ so that a server never answers a reply, and two can't keep each other busy.
 const request_tag = "MAP?"
@@ -45,10 +46,29 @@ pub data Request {
   byte_limit: u16,
 }
 
+pub spec fn Request.asked(self) -> Asked {
+  Asked {
+    id: @id,
+    south: @south,
+    west: @west,
+    north: @north,
+    east: @east,
+    min_price: @prices.low,
+    max_price: @prices.high,
+    min_bedrooms: @bedrooms.low,
+    max_bedrooms: @bedrooms.high,
+    width: @width,
+    height: @height,
+    marker_size: @marker_size,
+    byte_limit: @byte_limit,
+  }
+}
+
 // Returns none if the datagram isn't a request.
 pub fn parse_request(datagram: [u8]) -> Request? {
   claim (result is not none) == (datagram.size == 42 and datagram.starts_with("MAP?"))
   claim if result is some(request) { datagram.be16(40) == request.byte_limit }
+  claim if result is some(request) { request.asked() == wire.asked_in(datagram) }
 
   if datagram.size != request_size { return none }
   var fields = cursor.new(try datagram.strip_prefix(request_tag))
@@ -75,6 +95,12 @@ fn read_request(edit fields: cursor.Cursor) -> Request {
 pub data Query { search: Search, screen: Screen, max_markers: Size } where max_markers >= 1
 
 pub fn Request.query(self) -> Query fails Refusal {
+  claim succeeds == (@asked().refusal() is none)
+  claim if fails refusal { @asked().refusal() == Int(refusal.status) }
+  claim if succeeds {
+    every home: Home { result.search.matches(home) == @asked().wants(home) }
+  }
+
   view = @view() else fail :bad_view
   if @prices.low > @prices.high or @bedrooms.low > @bedrooms.high { fail :bad_filter }
   screen = @screen(view) else fail :bad_screen
@@ -101,6 +127,8 @@ fn Request.screen(self, view: View) -> Screen? {
 }
 
 fn begin_reply(id: u32, status: u8) -> List<u8> {
+  claim result.size == 9 and wire.is_reply(result, id, status)
+
   var bytes = copy reply_tag.bytes
   bytes.put_be32(id)
   bytes.push(status)

@@ -1,0 +1,87 @@
+// What the bytes of a request and a reply mean, as README.md gives them, for the claims on
+// `reply_to`. None of this is compiled. It doesn't call the code that it judges, and has its own
+// numbers, so that one slip can't change both.
+import ./home { Home }
+
+const degree = 10_000_000
+
+spec fn u8_at(bytes: [u8], at: Int) -> Int { bytes.get(at) else 0 }
+
+spec fn u16_at(bytes: [u8], at: Int) -> Int { bytes.be16(at) else 0 }
+
+spec fn u32_at(bytes: [u8], at: Int) -> Int { bytes.be32(at) else 0 }
+
+spec fn i32_at(bytes: [u8], at: Int) -> Int {
+  if u32_at(bytes, at) < 1 << 31 { u32_at(bytes, at) } else { u32_at(bytes, at) - (1 << 32) }
+}
+
+pub spec fn is_request(datagram: [u8]) -> Bool {
+  datagram.size == 42 and datagram.starts_with("MAP?")
+}
+
+pub spec data Asked {
+  id: Int,
+  south: Int,
+  west: Int,
+  north: Int,
+  east: Int,
+  min_price: Int,
+  max_price: Int,
+  min_bedrooms: Int,
+  max_bedrooms: Int,
+  width: Int,
+  height: Int,
+  marker_size: Int,
+  byte_limit: Int,
+}
+
+pub spec fn asked_in(request: [u8]) -> Asked {
+  Asked {
+    id: u32_at(request, 4),
+    south: i32_at(request, 8),
+    west: i32_at(request, 12),
+    north: i32_at(request, 16),
+    east: i32_at(request, 20),
+    min_price: u32_at(request, 24),
+    max_price: u32_at(request, 28),
+    min_bedrooms: u8_at(request, 32),
+    max_bedrooms: u8_at(request, 33),
+    width: u16_at(request, 34),
+    height: u16_at(request, 36),
+    marker_size: u16_at(request, 38),
+    byte_limit: u16_at(request, 40),
+  }
+}
+
+// The status that the request has to be refused with, if any.
+pub spec fn Asked.refusal(self) -> Int? {
+  if not (-90 * degree <= @south <= @north <= 90 * degree) { return 2 }
+  if @west.abs() > 180 * degree or @east.abs() > 180 * degree { return 2 }
+  if @min_price > @max_price or @min_bedrooms > @max_bedrooms { return 3 }
+  if @width == 0 or @height == 0 or @marker_size == 0 { return 4 }
+  if @byte_limit < 36 { 5 } else { none }
+}
+
+pub spec fn is_valid_request(datagram: [u8]) -> Bool {
+  is_request(datagram) and asked_in(datagram).refusal() is none
+}
+
+// Whether the home is in view and passes the filters. A view that crosses the 180th meridian leaves
+// out just the longitudes between its east edge and its west edge.
+pub spec fn Asked.wants(self, home: Home) -> Bool {
+  @south <= home.latitude <= @north
+    and (@west <= home.longitude <= @east
+      or (@east < @west and not (@east < home.longitude < @west)))
+    and @min_price <= home.price <= @max_price
+    and @min_bedrooms <= home.bedrooms <= @max_bedrooms
+}
+
+// Whether these bytes begin as a reply to the request with this id does.
+pub spec fn is_reply(reply: [u8], id: Int, status: Int) -> Bool {
+  reply.size >= 9
+    and reply.starts_with("MAP!")
+    and u32_at(reply, 4) == id
+    and u8_at(reply, 8) == status
+}
+
+pub spec fn total_in(reply: [u8]) -> Int { u32_at(reply, 9) }
