@@ -4,7 +4,7 @@ import ./layout { Layout, are_apart, lay_out }
 import ./marker { times_counted, total_count }
 import ./protocol { Query }
 import ./tree { Tree }
-import ./wire { asked_in, is_reply, is_request, is_valid_request, total_in }
+import ./wire { Sharing, asked_in, is_reply, is_request, is_valid_request, marker_count, total_in }
 
 fn summarize(tree: Tree, query: Query) -> Layout {
   // Each listing that matches is counted once, and no other is counted at all.
@@ -15,6 +15,7 @@ fn summarize(tree: Tree, query: Query) -> Layout {
 
   claim total_count(result.markers) == tree.homes().count(home => query.search.matches(home))
   claim result.markers.size <= query.max_markers
+  claim if result.has_more_detail { result.markers.size == query.max_markers }
   claim are_apart(result.markers, query.screen)
 
   matching = tree.select(query.search) else return Layout { markers: [], has_more_detail: false }
@@ -39,8 +40,20 @@ pub fn reply_to(datagram: [u8], tree: Tree) -> List<u8>? {
   // Any other is answered, and its total depends only on its view and filters.
   claim if is_valid_request(datagram) {
     result is some(reply)
-      and reply.size >= 15
+      and reply.size == 15 + 21 * marker_count(reply)
       and total_in(reply) == tree.homes().count(home => asked_in(datagram).wants(home))
+  }
+
+  // The answer has the request's id, and only says that there's more if another marker won't fit.
+  claim if is_valid_request(datagram) and result is some(reply) {
+    asked = asked_in(datagram)
+    is_reply(reply, asked.id, 0)
+      or (is_reply(reply, asked.id, 1) and reply.size + 21 > min(asked.byte_limit, 65_507))
+  }
+
+  // Each wanted home is in exactly one marker, whose place, count and prices come from its homes.
+  claim if is_valid_request(datagram) and result is some(reply) {
+    any sharing: Sharing { sharing.explains(reply, asked_in(datagram), tree.homes()) }
   }
 
   request = try protocol.parse_request(datagram)
@@ -49,5 +62,9 @@ pub fn reply_to(datagram: [u8], tree: Tree) -> List<u8>? {
     return if reply.size <= request.byte_limit { reply } else { none }
   }
 
-  protocol.encode_layout(request.id, summarize(tree, query))
+  layout = summarize(tree, query)
+  reply = protocol.encode_layout(request.id, layout)
+  spec sharing = Sharing { shares: layout.markers.map(marker => marker.homes()) }
+  prove sharing.explains(reply, asked_in(datagram), tree.homes())
+  reply
 }

@@ -6,7 +6,7 @@ import ./layout { Layout }
 import ./marker { Marker, total_count }
 import ./screen { Length, Screen }
 import ./search { Search, View }
-import ./wire { Asked }
+import ./wire { Asked, describes, is_at, record_in }
 
 // The tags differ so that a server never answers a reply, and two can't keep each other busy.
 const request_tag = "MAP?"
@@ -137,22 +137,9 @@ fn begin_reply(id: u32, status: u8) -> List<u8> {
 
 pub fn encode_refusal(id: u32, refusal: Refusal) -> List<u8> { begin_reply(id, refusal.status) }
 
-// Whether a client that reads these bytes learns the truth about the marker's homes.
-pub spec fn describes(record: [u8], homes: [Home]) -> Bool {
-  if homes.size == 1 {
-    record.get(0) == 0 and record.be64(9) == homes[0].id and record.be32(17) == homes[0].price
-  } else {
-    record.get(0) == 1
-      and record.be32(9) is some(count)
-      and count == homes.size
-      and record.be32(13) is some(low)
-      and record.be32(17) is some(high)
-      and Range { low, high }.is_price_range_of(homes)
-  }
-}
-
 fn encode_marker(marker: Marker) -> List<u8> {
   claim result.size == marker_bytes and describes(result, marker.homes())
+  claim is_at(result, marker.anchor())
 
   var bytes = List<u8>()
   (anchor, count) = (marker.anchor(), marker.count())
@@ -174,8 +161,12 @@ fn encode_marker(marker: Marker) -> List<u8> {
 
 pub fn encode_layout(id: u32, layout: Layout) -> List<u8> {
   claim result.size == 15 + 21 * layout.markers.size
-  claim result.be32(9) is some(total) and total == total_count(layout.markers)
-  claim every i, marker in layout.markers { describes(result[15 + 21 * i..][..21], marker.homes()) }
+  claim wire.is_reply(result, id, if layout.has_more_detail { 1 } else { 0 })
+  claim wire.total_in(result) == total_count(layout.markers)
+  claim wire.marker_count(result) == layout.markers.size
+  claim every i, marker in layout.markers {
+    describes(record_in(result, i), marker.homes()) and is_at(record_in(result, i), marker.anchor())
+  }
 
   var bytes =
     begin_reply(id, if layout.has_more_detail { status_has_more_detail } else { status_complete })
@@ -185,7 +176,8 @@ pub fn encode_layout(id: u32, layout: Layout) -> List<u8> {
   for done, marker in layout.markers {
     invariant bytes.size == 15 + 21 * done and bytes[..15] == header
     invariant every i in 0..done {
-      describes(bytes[15 + 21 * i..][..21], layout.markers[i].homes())
+      describes(record_in(bytes, i), layout.markers[i].homes())
+        and is_at(record_in(bytes, i), layout.markers[i].anchor())
     }
 
     bytes.append(encode_marker(marker))

@@ -1,6 +1,7 @@
 // What the bytes of a request and a reply mean, as README.md gives them, for the claims on
 // `reply_to`. None of this is compiled. It doesn't call the code that it judges, and has its own
 // numbers, so that one slip can't change both.
+import ./extent { Range }
 import ./home { Home }
 
 const degree = 10_000_000
@@ -85,3 +86,51 @@ pub spec fn is_reply(reply: [u8], id: Int, status: Int) -> Bool {
 }
 
 pub spec fn total_in(reply: [u8]) -> Int { u32_at(reply, 9) }
+
+pub spec fn marker_count(reply: [u8]) -> Int { u16_at(reply, 13) }
+
+// The 21 bytes of a reply's marker.
+pub spec fn record_in(reply: [u8], index: Int) -> [u8] {
+  start = 15 + 21 * index
+  if 0 <= index and start + 21 <= reply.size { reply[start..][..21] } else { [] }
+}
+
+pub spec fn is_at(record: [u8], home: Home) -> Bool {
+  i32_at(record, 1) == home.latitude and i32_at(record, 5) == home.longitude
+}
+
+pub spec fn is_pin_for(record: [u8], home: Home) -> Bool {
+  record.get(0) == 0
+    and is_at(record, home)
+    and record.be64(9) == home.id
+    and record.be32(17) == home.price
+}
+
+// Whether a client that reads this record learns the truth about the marker's homes.
+pub spec fn describes(record: [u8], homes: [Home]) -> Bool {
+  if homes.size == 1 {
+    is_pin_for(record, homes[0])
+  } else {
+    record.get(0) == 1
+      and (any home in homes { is_at(record, home) })
+      and record.be32(9) is some(count)
+      and count == homes.size
+      and record.be32(13) is some(low)
+      and record.be32(17) is some(high)
+      and Range { low, high }.is_price_range_of(homes)
+  }
+}
+
+// The homes that each of a reply's markers stands for. The reply doesn't list them.
+pub spec data Sharing { shares: List<List<Home>> }
+
+// Whether each wanted listing is in exactly one share, no other home is in any, and each marker
+// describes its share.
+pub spec fn Sharing.explains(self, reply: [u8], asked: Asked, listings: [Home]) -> Bool {
+  @shares.size == marker_count(reply)
+    and (every i, share in @shares { describes(record_in(reply, i), share) })
+    and every home: Home {
+      @shares.sum(share => share.count_of(home))
+        == if asked.wants(home) { listings.count_of(home) } else { 0 }
+    }
+}
