@@ -1,10 +1,12 @@
 // Turns one datagram into its reply. Nothing here waits or uses a port.
+import ./canvas { Canvas }
 import ./home { Home }
 import ./layout { Layout, are_apart, lay_out }
-import ./marker { times_counted, total_count }
+import ./marker { Marker, times_counted, total_count }
 import ./protocol { Query }
+import ./screen { Screen }
 import ./tree { Tree }
-import ./wire { Sharing, asked_in, is_reply, is_request, is_valid_request, marker_count, total_in }
+import ./wire { Sharing, asked_in, is_reply, is_request, is_valid_request, marker_count, record_in }
 
 fn summarize(tree: Tree, query: Query) -> Layout {
   // Each listing that matches is counted once, and no other is counted at all.
@@ -16,7 +18,7 @@ fn summarize(tree: Tree, query: Query) -> Layout {
   claim total_count(result.markers) == tree.homes().count(home => query.search.matches(home))
   claim result.markers.size <= query.max_markers
   claim if result.has_more_detail { result.markers.size == query.max_markers }
-  claim are_apart(result.markers, query.screen)
+  claim are_apart(result.markers, query.screen.canvas())
 
   matching = tree.select(query.search) else return Layout { markers: [], has_more_detail: false }
   lay_out(matching, query.screen, query.max_markers)
@@ -41,7 +43,7 @@ pub fn reply_to(datagram: [u8], tree: Tree) -> List<u8>? {
   claim if is_valid_request(datagram) {
     result is some(reply)
       and reply.size == 15 + 21 * marker_count(reply)
-      and total_in(reply) == tree.homes().count(home => asked_in(datagram).wants(home))
+      and wire.total_in(reply) == tree.homes().count(home => asked_in(datagram).wants(home))
   }
 
   // The answer has the request's id, and only says that there's more if another marker won't fit.
@@ -56,6 +58,11 @@ pub fn reply_to(datagram: [u8], tree: Tree) -> List<u8>? {
     any sharing: Sharing { sharing.explains(reply, asked_in(datagram), tree.homes()) }
   }
 
+  // No two markers overlap, where the request's screen draws the coordinates in their bytes.
+  claim if is_valid_request(datagram) and result is some(reply) {
+    wire.has_no_overlap(reply, asked_in(datagram).canvas())
+  }
+
   request = try protocol.parse_request(datagram)
   query = request.query() catch refusal {
     reply = protocol.encode_refusal(request.id, refusal)
@@ -65,6 +72,14 @@ pub fn reply_to(datagram: [u8], tree: Tree) -> List<u8>? {
   layout = summarize(tree, query)
   reply = protocol.encode_layout(request.id, layout)
   spec sharing = Sharing { shares: layout.markers.map(marker => marker.homes()) }
+  proof apart_in_bytes(reply, layout.markers, query.screen, asked_in(datagram).canvas())
   prove sharing.explains(reply, asked_in(datagram), tree.homes())
   reply
+}
+
+proof fn apart_in_bytes(reply: [u8], markers: [Marker], screen: Screen, canvas: Canvas) {
+  require screen.canvas() == canvas
+  require marker_count(reply) == markers.size and are_apart(markers, screen.canvas())
+  require every i, marker in markers { wire.is_at(record_in(reply, i), marker.anchor()) }
+  claim wire.has_no_overlap(reply, canvas)
 }

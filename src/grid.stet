@@ -9,6 +9,9 @@ pub type Grid {
   cells: Map<(Int, Int), Size> = Map(),
 }
   claim every index, pixel in @pixels { @cells.get(cell_of(pixel, @marker_size)) == index }
+  claim every i in 0..@pixels.size {
+    every j in 0..i { is_clear_of(@pixels[i], @pixels[j], @marker_size) }
+  }
 
 pub fn Grid.new(marker_size: Length) -> Grid { Grid { marker_size } }
 

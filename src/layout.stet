@@ -4,10 +4,11 @@
 // on screen. The half with the group's anchor stays where it is. The other half gets a new marker,
 // or is merged into the one that it would overlap. So markers never move or disappear, and a
 // smaller limit only stops the same work sooner.
+import ./canvas { Canvas, place_of }
 import ./grid { Grid }
 import ./home { Home }
 import ./marker { Marker, times_counted, total_count }
-import ./screen { Screen, is_clear_of }
+import ./screen { Screen }
 import ./tree { Group }
 
 pub data Layout {
@@ -15,14 +16,11 @@ pub data Layout {
   has_more_detail: Bool,  // whether a higher limit would give more markers
 }
 
-pub spec fn are_apart(markers: [Marker], screen: Screen) -> Bool {
+pub spec fn are_apart(markers: [Marker], canvas: Canvas) -> Bool {
+  opaque
   every i in 0..markers.size {
     every j in 0..i {
-      is_clear_of(
-        screen.pixel_of(markers[i].anchor()),
-        screen.pixel_of(markers[j].anchor()),
-        screen.marker_size,
-      )
+      not canvas.overlaps(place_of(markers[i].anchor()), place_of(markers[j].anchor()))
     }
   }
 }
@@ -54,7 +52,7 @@ pub fn lay_out(homes: Frozen<Group>, screen: Screen, max_markers: Size) -> Layou
   claim total_count(result.markers) == homes.count
   claim result.markers.size <= max_markers
   claim if result.has_more_detail { result.markers.size == max_markers }
-  claim are_apart(result.markers, screen)
+  claim are_apart(result.markers, screen.canvas())
 
   var markers: List<Marker> = [Marker { groups: [homes] }]
   var grid = Grid(screen.marker_size), queue = Heap<Candidate>()
@@ -66,8 +64,7 @@ pub fn lay_out(homes: Frozen<Group>, screen: Screen, max_markers: Size) -> Layou
     invariant total_count(markers) == homes.count
     invariant markers.size <= max_markers and grid.pixels.size == markers.size
     invariant grid.marker_size == screen.marker_size
-    invariant every i, each in markers { grid.pixels[i] == screen.pixel_of(each.anchor()) }
-    invariant are_apart(markers, screen)
+    invariant every i, each in markers { screen.draws_at(each.anchor(), grid.pixels[i]) }
 
     (staying, leaving) =
       markers[marker].groups[slot].open() else panic("a group with a spread isn't at one spot")

@@ -101,6 +101,11 @@ pub fn Request.query(self) -> Query fails Refusal {
     every home: Home { result.search.matches(home) == @asked().wants(home) }
   }
 
+  claim if succeeds { result.screen.canvas() == @asked().canvas() }
+  claim if succeeds {
+    0 <= min(Int(@byte_limit), 65_507) - (15 + 21 * result.max_markers) < 21
+  }
+
   view = @view() else fail :bad_view
   if @prices.low > @prices.high or @bedrooms.low > @bedrooms.high { fail :bad_filter }
   screen = @screen(view) else fail :bad_screen

@@ -1,4 +1,5 @@
 // Where homes are drawn on the house hunter's screen, which shows the view in Web Mercator.
+import ./canvas { Canvas }
 import ./extent { Extent }
 import ./home { Home, units_per_degree }
 import ./search { View }
@@ -26,10 +27,20 @@ pub type Screen {
   top: Int,     // the northing of the view's north edge
   bottom: Int,  // and of its south edge
 }
+  claim @top == northing(@view.north) and @bottom == northing(@view.south)
+
+pub spec fn Screen.canvas(self) -> Canvas {
+  View { south, west, north, east } = @view
+  Canvas { south, west, north, east, width: @width, height: @height, marker_size: @marker_size }
+}
+
+pub spec fn Screen.draws_at(self, home: Home, pixel: Pixel) -> Bool {
+  pixel.x == @canvas().column(home.longitude) and pixel.y == @canvas().row(home.latitude)
+}
 
 // The distance north of the equator on a Mercator map, on which a full turn is as wide as it is
 // here.
-fn northing(latitude: Int) -> Int {
+pub fn northing(latitude: Int) -> Int {
   degrees = (F64(latitude) / F64(units_per_degree)).clamp(
     -max_degrees_from_equator,
     max_degrees_from_equator,
@@ -69,6 +80,8 @@ fn Screen.y_of(self, latitude: Int) -> Int {
 
 // The home has to be in view.
 pub fn Screen.pixel_of(self, home: Home) -> Pixel {
+  claim @draws_at(home, result)
+
   Pixel { x: @x_of(home.longitude), y: @y_of(home.latitude) }
 }
 

@@ -1,6 +1,7 @@
 // What the bytes of a request and a reply mean, as README.md gives them, for the claims on
 // `reply_to`. None of this is compiled. It doesn't call the code that it judges, and has its own
 // numbers, so that one slip can't change both.
+import ./canvas { Canvas, Place, place_of }
 import ./extent { Range }
 import ./home { Home }
 
@@ -77,6 +78,18 @@ pub spec fn Asked.wants(self, home: Home) -> Bool {
     and @min_bedrooms <= home.bedrooms <= @max_bedrooms
 }
 
+pub spec fn Asked.canvas(self) -> Canvas {
+  Canvas {
+    south: @south,
+    west: @west,
+    north: @north,
+    east: @east,
+    width: @width,
+    height: @height,
+    marker_size: @marker_size,
+  }
+}
+
 // Whether these bytes begin as a reply to the request with this id does.
 pub spec fn is_reply(reply: [u8], id: Int, status: Int) -> Bool {
   reply.size >= 9
@@ -95,9 +108,11 @@ pub spec fn record_in(reply: [u8], index: Int) -> [u8] {
   if 0 <= index and start + 21 <= reply.size { reply[start..][..21] } else { [] }
 }
 
-pub spec fn is_at(record: [u8], home: Home) -> Bool {
-  i32_at(record, 1) == home.latitude and i32_at(record, 5) == home.longitude
+pub spec fn place_in(record: [u8]) -> Place {
+  Place { latitude: i32_at(record, 1), longitude: i32_at(record, 5) }
 }
+
+pub spec fn is_at(record: [u8], home: Home) -> Bool { place_in(record) == place_of(home) }
 
 pub spec fn is_pin_for(record: [u8], home: Home) -> Bool {
   record.get(0) == 0
@@ -118,6 +133,15 @@ pub spec fn describes(record: [u8], homes: [Home]) -> Bool {
       and record.be32(13) is some(low)
       and record.be32(17) is some(high)
       and Range { low, high }.is_price_range_of(homes)
+  }
+}
+
+pub spec fn has_no_overlap(reply: [u8], canvas: Canvas) -> Bool {
+  opaque
+  every i in 0..marker_count(reply) {
+    every j in 0..i {
+      not canvas.overlaps(place_in(record_in(reply, i)), place_in(record_in(reply, j)))
+    }
   }
 }
 
