@@ -1,10 +1,21 @@
 // Where the client draws a place, for claims. None of this is compiled. The only code that it calls
 // is `northing`, whose floats the prover can't follow.
-import ./home { Home }
+import ./home { Home, Latitude }
 import ./screen { northing }
 
 const pole = 900_000_000
 const full_turn = 3_600_000_000
+
+// Whether a place that's further north is never drawn lower. This isn't proved, so the claims that
+// need it have it as a condition, and slow/every_latitude.stet checks it.
+pub spec fn northing_never_falls() -> Bool {
+  opaque
+  every a: Latitude {
+    every b: Latitude {
+      if a <= b { northing(a) <= northing(b) }
+    }
+  }
+}
 
 pub spec data Place { latitude: Int, longitude: Int }
 
@@ -50,4 +61,44 @@ pub spec fn Canvas.row(self, latitude: Int) -> Int {
 pub spec fn Canvas.overlaps(self, a: Place, b: Place) -> Bool {
   (@column(a.longitude) - @column(b.longitude)).abs() < @marker_size
     and (@row(a.latitude) - @row(b.latitude)).abs() < @marker_size
+}
+
+pub spec fn Canvas.shows(self, home: Home) -> Bool {
+  @south <= home.latitude <= @north and @east_of_edge(home.longitude) <= @east_of_edge(@east)
+}
+
+proof fn pixels_keep_order(near: Int, far: Int, whole: Int, length: Int) {
+  require near <= far and whole >= 0 and length >= 0
+  claim pixel_at(near, whole, length) <= pixel_at(far, whole, length)
+}
+
+pub proof fn columns_keep_order(canvas: Canvas, west: Int, east: Int) {
+  require canvas.width >= 0 and canvas.west - canvas.east <= full_turn
+  require west <= east and not (west < canvas.west <= east)
+  claim canvas.column(west) <= canvas.column(east)
+
+  pixels_keep_order(
+    canvas.east_of_edge(west),
+    canvas.east_of_edge(east),
+    canvas.east_of_edge(canvas.east),
+    canvas.width,
+  )
+}
+
+pub proof fn rows_keep_order(canvas: Canvas, south: Int, north: Int) {
+  require northing_never_falls() and canvas.height >= 0 and canvas.south <= canvas.north
+  require south <= north
+  claim canvas.row(north) <= canvas.row(south)
+
+  pixels_keep_order(
+    canvas.south_of_edge(north),
+    canvas.south_of_edge(south),
+    canvas.south_of_edge(canvas.south),
+    canvas.height,
+  )
+}
+
+pub proof fn column_is_on_screen(canvas: Canvas, home: Home) {
+  require canvas.width >= 0 and canvas.west <= full_turn / 2 and canvas.shows(home)
+  claim 0 <= canvas.column(home.longitude) <= canvas.width
 }

@@ -32,6 +32,10 @@ pub spec fn Extent.holds(self, home: Home) -> Bool {
     and @bedrooms.has(home.bedrooms)
 }
 
+pub spec fn Extent.is_on_globe(self) -> Bool {
+  -900_000_000 <= @latitudes.low <= @latitudes.high <= 900_000_000
+}
+
 pub fn Extent.at(home: Home) -> Extent {
   Extent {
     latitudes: Range.at(home.latitude),
@@ -53,7 +57,7 @@ pub fn Extent.union(self, other: Extent) -> Extent {
 pub fn Extent.of(homes: [Home]) -> Extent {
   require not homes.is_empty()
   claim every home in homes { result.holds(home) }
-  claim result.prices.is_price_range_of(homes)
+  claim result.prices.is_price_range_of(homes) and result.is_on_globe()
 
   var extent = Extent.at(homes[0])
   for home in homes { extent = extent.union(Extent.at(home)) }

@@ -1,7 +1,9 @@
 // Where homes are drawn on the house hunter's screen, which shows the view in Web Mercator.
-import ./canvas { Canvas }
+import ./canvas {
+  Canvas, column_is_on_screen, columns_keep_order, northing_never_falls, rows_keep_order,
+}
 import ./extent { Extent }
-import ./home { Home, units_per_degree }
+import ./home { Home, Latitude, units_per_degree }
 import ./search { View }
 
 const full_turn = 360 * units_per_degree
@@ -71,10 +73,14 @@ fn Screen.easting(self, longitude: Int) -> Int {
 }
 
 fn Screen.x_of(self, longitude: Int) -> Int {
+  claim result == @canvas().column(longitude)
+
   scale(@easting(longitude), @easting(@view.east), @width)
 }
 
 fn Screen.y_of(self, latitude: Int) -> Int {
+  claim if Latitude.of(latitude) is not none { result == @canvas().row(latitude) }
+
   scale(@top - northing(latitude), @top - @bottom, @height)
 }
 
@@ -85,9 +91,57 @@ pub fn Screen.pixel_of(self, home: Home) -> Pixel {
   Pixel { x: @x_of(home.longitude), y: @y_of(home.latitude) }
 }
 
+spec fn Screen.is_drawn_within(self, home: Home, extent: Extent) -> Bool {
+  Extent { latitudes, longitudes, .. } = extent
+  canvas = @canvas()
+  (column, row) = (canvas.column(home.longitude), canvas.row(home.latitude))
+  canvas.row(latitudes.high) <= row <= canvas.row(latitudes.low)
+    and if longitudes.low < @view.west <= longitudes.high {
+      0 <= column <= @width
+    } else {
+      canvas.column(longitudes.low) <= column <= canvas.column(longitudes.high)
+    }
+}
+
+proof fn drawn_within(screen: Screen, home: Home, extent: Extent) {
+  require northing_never_falls() and extent.holds(home) and screen.canvas().shows(home)
+  claim screen.is_drawn_within(home, extent)
+
+  Extent { latitudes, longitudes, .. } = extent
+  canvas = screen.canvas()
+  rows_keep_order(canvas, latitudes.low, home.latitude)
+  rows_keep_order(canvas, home.latitude, latitudes.high)
+  if longitudes.low < canvas.west <= longitudes.high {
+    column_is_on_screen(canvas, home)
+  } else {
+    columns_keep_order(canvas, longitudes.low, home.longitude)
+    columns_keep_order(canvas, home.longitude, longitudes.high)
+  }
+}
+
 // The extent has to be that of homes in view. If they're on both sides of the 180th meridian, it
 // doesn't tell how far apart they are, so they're taken to span the screen.
 pub fn Screen.spread_of(self, extent: Extent) -> Spread {
+  proved require extent.is_on_globe()
+  claim if northing_never_falls() {
+    every a: Home {
+      every b: Home {
+        if extent.holds(a) and extent.holds(b) and @canvas().shows(a) and @canvas().shows(b) {
+          @canvas().column(a.longitude) - @canvas().column(b.longitude) <= result.width
+            and @canvas().row(a.latitude) - @canvas().row(b.latitude) <= result.height
+        }
+      }
+    }
+  }
+
+  prove every home: Home {
+    if northing_never_falls() and extent.holds(home) and @canvas().shows(home) {
+      @is_drawn_within(home, extent)
+    }
+  } by {
+    drawn_within(self, home, extent)
+  }
+
   Extent { latitudes, longitudes, .. } = extent
   is_on_both_sides = longitudes.low < @view.west <= longitudes.high
   Spread {

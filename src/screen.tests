@@ -50,6 +50,13 @@ test "homes in view are on screen, and no further apart than their spread" (
   }
 }
 
+// slow/every_latitude.stet tries the latitudes in between.
+test "northing never falls, from pole to pole" {
+  for latitude in -900_000_000..900_000_000 by 10_000 {
+    expect northing(latitude) <= northing(latitude + 1) <= northing(latitude + 10_000)
+  }
+}
+
 test "markers that only touch don't overlap" {
   origin = Pixel { x: 0, y: 0 }
   expect overlap(origin, Pixel { x: 31, y: 31 }, 32)

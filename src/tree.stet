@@ -19,6 +19,7 @@ pub type Group {
   claim @count == homes_in(@parts).size
   claim every home in homes_in(@parts) { @extent.holds(home) }
   claim @extent.prices.is_price_range_of(homes_in(@parts))
+  claim @extent.is_on_globe()
   claim homes_in(@parts).has(@anchor)
   claim match @parts {
     :leaf(homes) => homes.first() == @anchor
