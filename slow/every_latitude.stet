@@ -1,5 +1,5 @@
-// The proofs take two things as given about `northing`: that it returns, and that it never falls
-// as the latitude rises. This tries all 1,800,000,001 latitudes, which takes minutes on one core.
+// The proof that a lone home gets its pin takes it as given that `northing` never falls as the
+// latitude rises. This tries all 1,800,000,001 latitudes, which takes minutes on one core.
 // Run it with `stet run slow/every_latitude.stet` after a change to `northing` or to Stet.
 import parallel
 import /src/screen { northing }

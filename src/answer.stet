@@ -1,7 +1,7 @@
 // Turns one datagram into its reply. Nothing here waits or uses a port.
-import ./canvas { Canvas }
+import ./canvas { Canvas, northing_never_falls }
 import ./home { Home }
-import ./layout { Layout, are_apart, lay_out }
+import ./layout { Layout, are_apart, lay_out, pins_lone_homes }
 import ./marker { Marker, times_counted, total_count }
 import ./protocol { Query }
 import ./screen { Screen }
@@ -9,6 +9,8 @@ import ./tree { Tree }
 import ./wire { Sharing, asked_in, is_reply, is_request, is_valid_request, marker_count, record_in }
 
 fn summarize(tree: Tree, query: Query) -> Layout {
+  proved require query.shows_matches()
+
   // Each listing that matches is counted once, and no other is counted at all.
   claim every home: Home {
     times_counted(result.markers, home)
@@ -19,6 +21,13 @@ fn summarize(tree: Tree, query: Query) -> Layout {
   claim result.markers.size <= query.max_markers
   claim if result.has_more_detail { result.markers.size == query.max_markers }
   claim are_apart(result.markers, query.screen.canvas())
+  claim if northing_never_falls() and not result.has_more_detail {
+    pins_lone_homes(
+      result.markers,
+      tree.homes().filter(home => query.search.matches(home)),
+      query.screen.canvas(),
+    )
+  }
 
   matching = tree.select(query.search) else return Layout { markers: [], has_more_detail: false }
   lay_out(matching, query.screen, query.max_markers)
@@ -63,6 +72,14 @@ pub fn reply_to(datagram: [u8], tree: Tree) -> List<u8>? {
     wire.has_no_overlap(reply, asked_in(datagram).canvas())
   }
 
+  // With status 0, which it has if there's room, a wanted home that overlaps no other has its pin.
+  claim if northing_never_falls()
+      and result is some(reply)
+      and is_reply(reply, asked_in(datagram).id, 0) {
+    asked = asked_in(datagram)
+    wire.has_lone_pins(reply, tree.homes().filter(home => asked.wants(home)), asked.canvas())
+  }
+
   request = try protocol.parse_request(datagram)
   query = request.query() catch refusal {
     reply = protocol.encode_refusal(request.id, refusal)
@@ -73,6 +90,9 @@ pub fn reply_to(datagram: [u8], tree: Tree) -> List<u8>? {
   reply = protocol.encode_layout(request.id, layout)
   spec sharing = Sharing { shares: layout.markers.map(marker => marker.homes()) }
   proof apart_in_bytes(reply, layout.markers, query.screen, asked_in(datagram).canvas())
+  spec wanted = tree.homes().filter(home => asked_in(datagram).wants(home))
+  prove wanted == tree.homes().filter(home => query.search.matches(home))
+  proof pins_in_bytes(reply, layout.markers, wanted, query.screen, asked_in(datagram).canvas())
   prove sharing.explains(reply, asked_in(datagram), tree.homes())
   reply
 }
@@ -82,4 +102,18 @@ proof fn apart_in_bytes(reply: [u8], markers: [Marker], screen: Screen, canvas: 
   require marker_count(reply) == markers.size and are_apart(markers, screen.canvas())
   require every i, marker in markers { wire.is_at(record_in(reply, i), marker.anchor()) }
   claim wire.has_no_overlap(reply, canvas)
+}
+
+proof fn pins_in_bytes(
+  reply: [u8],
+  markers: [Marker],
+  homes: [Home],
+  screen: Screen,
+  canvas: Canvas,
+) {
+  require screen.canvas() == canvas and marker_count(reply) == markers.size
+  require every i, marker in markers { wire.describes(record_in(reply, i), marker.homes()) }
+  claim if pins_lone_homes(markers, homes, screen.canvas()) {
+    wire.has_lone_pins(reply, homes, canvas)
+  }
 }

@@ -1,17 +1,19 @@
 // Where the client draws a place, for claims. None of this is compiled. The only code that it calls
 // is `northing`, whose floats the prover can't follow.
-import ./home { Home, Latitude }
-import ./screen { northing }
+import ./home { Home }
+import ./screen
 
 const pole = 900_000_000
 const full_turn = 3_600_000_000
+
+spec fn northing(latitude: Int) -> Int { screen.northing(latitude.clamp(-pole, pole)) }
 
 // Whether a place that's further north is never drawn lower. This isn't proved, so the claims that
 // need it have it as a condition, and slow/every_latitude.stet checks it.
 pub spec fn northing_never_falls() -> Bool {
   opaque
-  every a: Latitude {
-    every b: Latitude {
+  every a in -pole..=pole {
+    every b in -pole..=pole {
       if a <= b { northing(a) <= northing(b) }
     }
   }
@@ -38,9 +40,7 @@ spec fn Canvas.east_of_edge(self, longitude: Int) -> Int {
   if longitude >= @west { longitude - @west } else { longitude + full_turn - @west }
 }
 
-spec fn Canvas.south_of_edge(self, latitude: Int) -> Int {
-  northing(@north.clamp(-pole, pole)) - northing(latitude.clamp(-pole, pole))
-}
+spec fn Canvas.south_of_edge(self, latitude: Int) -> Int { northing(@north) - northing(latitude) }
 
 // Which of `length` pixels a distance falls in, if they span `whole`.
 spec fn pixel_at(distance: Int, whole: Int, length: Int) -> Int {
@@ -61,6 +61,13 @@ pub spec fn Canvas.row(self, latitude: Int) -> Int {
 pub spec fn Canvas.overlaps(self, a: Place, b: Place) -> Bool {
   (@column(a.longitude) - @column(b.longitude)).abs() < @marker_size
     and (@row(a.latitude) - @row(b.latitude)).abs() < @marker_size
+}
+
+// Whether this is one of the homes, and overlaps no other.
+pub spec fn Canvas.is_alone(self, home: Home, homes: [Home]) -> Bool {
+  homes.count_of(home) == 1 and every other in homes {
+    other == home or not @overlaps(place_of(home), place_of(other))
+  }
 }
 
 pub spec fn Canvas.shows(self, home: Home) -> Bool {
@@ -89,6 +96,9 @@ pub proof fn rows_keep_order(canvas: Canvas, south: Int, north: Int) {
   require northing_never_falls() and canvas.height >= 0 and canvas.south <= canvas.north
   require south <= north
   claim canvas.row(north) <= canvas.row(south)
+
+  prove northing(south.clamp(-pole, pole)) <= northing(north.clamp(-pole, pole))
+  prove northing(canvas.south.clamp(-pole, pole)) <= northing(canvas.north.clamp(-pole, pole))
 
   pixels_keep_order(
     canvas.south_of_edge(north),

@@ -31,7 +31,10 @@ spec fn Grid.is_clear_before(self, pixel: Pixel, x: Int, y: Int) -> Bool {
 
 // Returns the nearest of the markers that one at `pixel` would overlap.
 pub fn Grid.find_overlap(self, pixel: Pixel) -> Size? {
-  claim if result is some(index) { not is_clear_of(pixel, @pixels[index], @marker_size) }
+  claim if result is some(index) {
+    index < @pixels.size and not is_clear_of(pixel, @pixels[index], @marker_size)
+  }
+
   claim if result is none {
     every other in @pixels { is_clear_of(pixel, other, @marker_size) }
   }

@@ -1,4 +1,5 @@
 // A pin or a cluster: some groups of homes that are drawn as one.
+import ./canvas { Canvas, place_of }
 import ./extent { Range }
 import ./home { Home }
 import ./tree { Group }
@@ -46,8 +47,22 @@ pub fn Marker.prices(self) -> Range {
   prices
 }
 
+// Whether a marker for each of its groups would overlap it.
+pub spec fn Marker.is_gathered(self, canvas: Canvas) -> Bool {
+  opaque
+  every group in @groups {
+    canvas.overlaps(place_of(@groups[0].anchor), place_of(group.anchor))
+  }
+}
+
 pub fn Marker.merge(edit self, take group: Frozen<Group>) {
   claim @anchor() == old @anchor() and @homes() == old @homes() + (old group).homes()
+  claim every canvas: Canvas {
+    if (old self).is_gathered(canvas)
+        and canvas.overlaps(place_of(@anchor()), place_of((old group).anchor)) {
+      @is_gathered(canvas)
+    }
+  }
 
   @groups.push(group)
 }
@@ -57,6 +72,10 @@ pub fn Marker.shrink(edit self, slot: Size, take part: Frozen<Group>) {
   require slot < @groups.size
   proved require part.anchor == @groups[slot].anchor
   claim @anchor() == old @anchor()
+  claim every canvas: Canvas {
+    if (old self).is_gathered(canvas) { @is_gathered(canvas) }
+  }
+
   claim @homes().size == (old @homes()).size - (old @groups[slot]).count + (old part).count
   claim every home: Home {
     @homes().count_of(home)

@@ -94,6 +94,12 @@ fn read_request(edit fields: cursor.Cursor) -> Request {
 // A request that makes sense.
 pub data Query { search: Search, screen: Screen, max_markers: Size } where max_markers >= 1
 
+pub spec fn Query.shows_matches(self) -> Bool {
+  every home: Home {
+    if @search.matches(home) { @screen.canvas().shows(home) }
+  }
+}
+
 pub fn Request.query(self) -> Query fails Refusal {
   claim succeeds == (@asked().refusal() is none)
   claim if fails refusal { @asked().refusal() == Int(refusal.status) }
@@ -101,7 +107,10 @@ pub fn Request.query(self) -> Query fails Refusal {
     every home: Home { result.search.matches(home) == @asked().wants(home) }
   }
 
-  claim if succeeds { result.screen.canvas() == @asked().canvas() }
+  claim if succeeds {
+    result.screen.canvas() == @asked().canvas() and result.shows_matches()
+  }
+
   claim if succeeds {
     0 <= min(Int(@byte_limit), 65_507) - (15 + 21 * result.max_markers) < 21
   }

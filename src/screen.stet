@@ -43,12 +43,15 @@ pub spec fn Screen.draws_at(self, home: Home, pixel: Pixel) -> Bool {
 // The distance north of the equator on a Mercator map, on which a full turn is as wide as it is
 // here.
 pub fn northing(latitude: Int) -> Int {
+  claim never panics
+  claim terminates
+
   degrees = (F64(latitude) / F64(units_per_degree)).clamp(
     -max_degrees_from_equator,
     max_degrees_from_equator,
   )
   units = degrees.to_radians().tan().asinh().to_degrees() * F64(units_per_degree)
-  units.round().to_int(-full_turn, full_turn) else panic("a Mercator map is square")
+  units.round().to_int_clamped(-full_turn / 2, full_turn / 2)  // A Mercator map is square.
 }
 
 // A view with no width or no height is drawn along one edge.

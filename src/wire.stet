@@ -145,6 +145,16 @@ pub spec fn has_no_overlap(reply: [u8], canvas: Canvas) -> Bool {
   }
 }
 
+// Whether each of these homes that overlaps no other has its own pin.
+pub spec fn has_lone_pins(reply: [u8], homes: [Home], canvas: Canvas) -> Bool {
+  opaque
+  every home in homes {
+    if canvas.is_alone(home, homes) {
+      any i in 0..marker_count(reply) { is_pin_for(record_in(reply, i), home) }
+    }
+  }
+}
+
 // The homes that each of a reply's markers stands for. The reply doesn't list them.
 pub spec data Sharing { shares: List<List<Home>> }
 
