@@ -1,12 +1,14 @@
 // Turns one datagram into its reply. Nothing here waits or uses a port.
 import ./canvas { Canvas, northing_never_falls }
 import ./home { Home }
-import ./layout { Layout, are_apart, lay_out, pins_lone_homes }
+import ./layout { Layout, are_apart, fewer_markers_fit, lay_out, pins_lone_homes }
 import ./marker { Marker, times_counted, total_count }
 import ./protocol { Query }
 import ./screen { Screen }
 import ./tree { Tree }
-import ./wire { Sharing, asked_in, is_reply, is_request, is_valid_request, marker_count, record_in }
+import ./wire {
+  Asked, Sharing, asked_in, is_reply, is_request, is_valid_request, marker_count, record_in,
+}
 
 fn summarize(tree: Tree, query: Query) -> Layout {
   proved require query.shows_matches()
@@ -95,6 +97,45 @@ pub fn reply_to(datagram: [u8], tree: Tree) -> List<u8>? {
   proof pins_in_bytes(reply, layout.markers, wanted, query.screen, asked_in(datagram).canvas())
   prove sharing.explains(reply, asked_in(datagram), tree.homes())
   reply
+}
+
+// Of two requests that differ only in their byte limits, the one with the smaller limit gets the
+// same total, and no more markers.
+pub proof fn smaller_limit_gives_less(small: [u8], large: [u8], tree: Tree) {
+  require is_valid_request(small) and is_request(large) and small[..40] == large[..40]
+  require asked_in(small).byte_limit <= asked_in(large).byte_limit
+  claim if reply_to(small, tree) returns some(less) and reply_to(large, tree) returns some(more) {
+    wire.total_in(less) == wire.total_in(more) and marker_count(less) <= marker_count(more)
+  }
+
+  prove identical(asked_in(small), Asked {
+    ..asked_in(large),
+    byte_limit: asked_in(small).byte_limit,
+  })
+
+  prove is_valid_request(large)
+
+  if protocol.parse_request(small) returns some(a)
+      and protocol.parse_request(large) returns some(b) {
+    prove identical(a, protocol.Request { ..b, byte_limit: a.byte_limit })
+    if a.query() returns lower and b.query() returns higher {
+      prove identical(lower.search, higher.search) and identical(lower.screen, higher.screen)
+      prove lower.max_markers <= higher.max_markers
+      smaller_summary(tree, lower, higher)
+    }
+  }
+}
+
+proof fn smaller_summary(tree: Tree, small: Query, large: Query) {
+  require identical(small.search, large.search) and identical(small.screen, large.screen)
+  require small.max_markers <= large.max_markers and small.shows_matches() and large.shows_matches()
+  claim if summarize(tree, small) returns less and summarize(tree, large) returns more {
+    less.markers.size <= more.markers.size
+  }
+
+  if tree.select(small.search) returns some(matching) {
+    fewer_markers_fit(matching, small.screen, small.max_markers, large.max_markers)
+  }
 }
 
 proof fn apart_in_bytes(reply: [u8], markers: [Marker], screen: Screen, canvas: Canvas) {

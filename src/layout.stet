@@ -4,7 +4,7 @@
 // on screen. The half with the group's anchor stays where it is. The other half gets a new marker,
 // or is merged into the one that it would overlap. So markers never move or disappear, and a
 // smaller limit only stops the same work sooner.
-part pins
+part limits, pins
 
 import ./canvas { Canvas, northing_never_falls, place_of }
 import ./grid { Grid }
