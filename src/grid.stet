@@ -21,12 +21,22 @@ fn cell_of(pixel: Pixel, marker_size: Length) -> (Int, Int) {
 
 fn distance_squared(a: Pixel, b: Pixel) -> Int { (a.x - b.x).pow(2) + (a.y - b.y).pow(2) }
 
-// Whether `pixel` overlaps no marker in the columns before `x`, or in that one above row `y`.
-spec fn Grid.is_clear_before(self, pixel: Pixel, x: Int, y: Int) -> Bool {
+// Whether `nearest` is as near as each marker that `pixel` overlaps in the columns before `x`, or
+// in that one above row `y`. If it's none, there must be no such marker.
+spec fn Grid.is_nearest_before(self, pixel: Pixel, nearest: Size?, x: Int, y: Int) -> Bool {
   every other in @pixels {
     (column, row) = cell_of(other, @marker_size)
-    if column < x or (column == x and row < y) { is_clear_of(pixel, other, @marker_size) }
+    if (column < x or (column == x and row < y)) and not is_clear_of(pixel, other, @marker_size) {
+      nearest is some(best) and best < @pixels.size and is_as_near(pixel, @pixels[best], other)
+    }
   }
+}
+
+// Whether `a` is at least as near to `pixel` as `b` is, in a straight line.
+spec fn is_as_near(pixel: Pixel, a: Pixel, b: Pixel) -> Bool {
+  opaque
+  (a.x - pixel.x) * (a.x - pixel.x) + (a.y - pixel.y) * (a.y - pixel.y)
+    <= (b.x - pixel.x) * (b.x - pixel.x) + (b.y - pixel.y) * (b.y - pixel.y)
 }
 
 // Returns the nearest of the markers that one at `pixel` would overlap.
@@ -39,13 +49,19 @@ pub fn Grid.find_overlap(self, pixel: Pixel) -> Size? {
     every other in @pixels { is_clear_of(pixel, other, @marker_size) }
   }
 
+  claim if result is some(index) {
+    every other in @pixels {
+      is_clear_of(pixel, other, @marker_size) or is_as_near(pixel, @pixels[index], other)
+    }
+  }
+
   (column, row) = cell_of(pixel, @marker_size)
   var nearest: Size? = none
   for x in column - 1..column + 2 {
-    invariant if nearest is none { @is_clear_before(pixel, x, row - 1) }
+    invariant @is_nearest_before(pixel, nearest, x, row - 1)
 
     for y in row - 1..row + 2 {
-      invariant if nearest is none { @is_clear_before(pixel, x, y) }
+      invariant @is_nearest_before(pixel, nearest, x, y)
 
       index = @cells.get((x, y)) else continue
       other = @pixels[index]
@@ -59,6 +75,11 @@ pub fn Grid.find_overlap(self, pixel: Pixel) -> Size? {
     }
   }
 
+  prove every other in @pixels {
+    is_clear_of(pixel, other, @marker_size) or cell_of(other, @marker_size).0 < column + 2
+  }
+
+  prove @is_nearest_before(pixel, nearest, column + 2, row - 1)
   nearest
 }
 

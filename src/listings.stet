@@ -31,6 +31,12 @@ fn to_units(degrees: F64) -> Int {
 }
 
 pub fn parse(text: Str) -> List<Home> {
+  claim if succeeds {
+    every i in 0..result.size {
+      every j in 0..i { result[i].id != result[j].id }
+    }
+  }
+
   var reader = csv.named_reader(text, ','), homes = List<Home>(), ids = Set<u64>()
 
   // Otherwise any file of one line, such as an error message, would pass for a list of no homes.
@@ -39,6 +45,8 @@ pub fn parse(text: Str) -> List<Home> {
   }
 
   while reader.next() {
+    invariant every home in homes { ids.has(home.id) }
+
     row = reader.decode<Row>()
 
     // A home that's listed twice would be counted twice.

@@ -22,6 +22,9 @@ const request_timeout = 2s
 // Further requests wait in the socket's buffer, and are lost once that's full.
 const max_requests_in_progress = 64
 
+// Nothing is sent but those replies.
+claim never uses Udp except [net.listen_udp, Udp.receive, handle_datagram]
+
 data Options {
   listen: net.Address,  // where requests arrive
   listings: cli.File,   // a CSV file of id, latitude, longitude, price and bedrooms
@@ -71,6 +74,16 @@ fn next_datagram(socket: net.Socket, allowed: [addr.Net]) -> tasks.Next<Datagram
 }
 
 fn handle_datagram(socket: net.Socket, datagram: Datagram) {
+  // The sender gets one datagram at most, which is the reply from one version of the listings.
+  claim never uses Udp except [Udp.reply]
+  claim Udp.reply.calls.size <= 1
+  claim before Udp.reply(_, to, bytes) {
+    to == datagram.sender
+      and any Listings.tree returned tree {
+        answer.reply_to(datagram.bytes, tree) is some(reply) and reply == bytes
+      }
+  }
+
   outcome = tasks.limit_waits(request_timeout, () => {
     tree = Listings.tree()
 
