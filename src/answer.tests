@@ -108,3 +108,14 @@ test "at any zoom, a smaller limit keeps the total and the first of the same pla
     expect limited.status == if room < places.size { 1 } else { 0 }
   }
 }
+
+// A home overlaps its group's anchor, and that overlaps the marker.
+test "with all the detail, no home is two markers' widths from the nearest marker" (seed: u32) {
+  region = Region.from_seed(seed)
+  Region { homes, query } = region
+  marks = ask(query, Tree.new(homes)).marks
+  for home in wanted_homes(region) {
+    place = (i32(home.latitude), i32(home.longitude))
+    expect marks.any(mark => query.pixels_between(place, mark.place()) < 2 * query.marker_size)
+  }
+}

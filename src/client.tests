@@ -63,10 +63,15 @@ fn Query.draw(self, place: Place) -> (Int, Int) {
   )
 }
 
+// How far apart two places are drawn, across or down, whichever is more.
+pub fn Query.pixels_between(self, a: Place, b: Place) -> Int { gap(@draw(a), @draw(b)) }
+
+fn gap(a: (Int, Int), b: (Int, Int)) -> Int { max((a.0 - b.0).abs(), (a.1 - b.1).abs()) }
+
 // For each of these places, whether a marker there would overlap none at the others.
 pub fn Query.are_alone(self, places: [Place]) -> List<Bool> {
   pixels = places.map(place => @draw(place))
-  pixels.map(a => pixels.count(b => max((a.0 - b.0).abs(), (a.1 - b.1).abs()) < @marker_size) == 1)
+  pixels.map(a => pixels.count(b => gap(a, b) < @marker_size) == 1)
 }
 
 pub type Mark =

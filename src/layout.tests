@@ -1,7 +1,9 @@
 import ./home { Home, Latitude, Longitude }
+import ./protocol
 import ./samples { Level, SampleHome, SampleSearch, homes_from }
-import ./screen { overlap }
+import ./screen { Spread, overlap }
 import ./search { Search, View }
+import ./towns { Region }
 import ./tree { Tree }
 
 const no_limit = 10_000
@@ -149,6 +151,29 @@ test "given room, a home that overlaps no other has its own pin" (scene: Scene) 
   for home in matching {
     if matching.count(other => scene.would_overlap(home, other)) == 1 {
       expect markers.any(marker => marker.anchor() == home and marker.count() == 1)
+    }
+  }
+}
+
+test "at any zoom, each new marker comes from the most spread-out group" (
+  seed: u32,
+  leaf_size: Level,
+) {
+  region = Region.from_seed(seed)
+  query = (protocol.parse_request(region.query.bytes()) else panic("it's a request")).query()
+  homes = Tree.new(region.homes, leaf_size * leaf_size).select(query.search) else return
+  full = lay_out(homes, query.screen, no_limit).markers
+  for limit in 1..min(full.size, 30) {
+    // A run stops just before it would open the group that gives the next marker.
+    groups = lay_out(homes, query.screen, limit).markers.flat_map(marker => marker.groups)
+    next = groups.first_where(
+      group => group.open() is some((_, leaving)) and leaving.anchor == full[limit].anchor()
+    ) else panic("a new marker comes from one of the groups")
+    opened = query.screen.spread_of(next.extent)
+    for group in groups {
+      Spread { width, height } = query.screen.spread_of(group.extent)
+      expect max(width, height) < query.screen.marker_size
+        or width.pow(2) + height.pow(2) <= opened.width.pow(2) + opened.height.pow(2)
     }
   }
 }
