@@ -74,22 +74,10 @@ pub spec fn Canvas.shows(self, home: Home) -> Bool {
   @south <= home.latitude <= @north and @east_of_edge(home.longitude) <= @east_of_edge(@east)
 }
 
-proof fn pixels_keep_order(near: Int, far: Int, whole: Int, length: Int) {
-  require near <= far and whole >= 0 and length >= 0
-  claim pixel_at(near, whole, length) <= pixel_at(far, whole, length)
-}
-
 pub proof fn columns_keep_order(canvas: Canvas, west: Int, east: Int) {
   require canvas.width >= 0 and canvas.west - canvas.east <= full_turn
   require west <= east and not (west < canvas.west <= east)
   claim canvas.column(west) <= canvas.column(east)
-
-  pixels_keep_order(
-    canvas.east_of_edge(west),
-    canvas.east_of_edge(east),
-    canvas.east_of_edge(canvas.east),
-    canvas.width,
-  )
 }
 
 pub proof fn rows_keep_order(canvas: Canvas, south: Int, north: Int) {
@@ -99,13 +87,6 @@ pub proof fn rows_keep_order(canvas: Canvas, south: Int, north: Int) {
 
   prove northing(south.clamp(-pole, pole)) <= northing(north.clamp(-pole, pole))
   prove northing(canvas.south.clamp(-pole, pole)) <= northing(canvas.north.clamp(-pole, pole))
-
-  pixels_keep_order(
-    canvas.south_of_edge(north),
-    canvas.south_of_edge(south),
-    canvas.south_of_edge(canvas.south),
-    canvas.height,
-  )
 }
 
 pub proof fn column_is_on_screen(canvas: Canvas, home: Home) {

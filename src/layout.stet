@@ -107,16 +107,12 @@ pub fn lay_out(homes: Frozen<Group>, screen: Screen, max_markers: Size) -> Layou
       prove are_gathered(markers, screen.canvas())
       offer(edit queue, screen, markers, other, markers[other].groups.size - 1)
     } else {
-      prove Marker { groups: [leaving] }.is_gathered(screen.canvas())
       markers.push(Marker { groups: [leaving] })
       grid.add(pixel)
-      prove are_drawn_at(markers, grid.pixels, screen)
-      prove are_gathered(markers, screen.canvas())
       offer(edit queue, screen, markers, markers.size - 1, 0)
     }
   }
 
-  proof clear_pixels_are_apart(markers, grid, screen)
   proof lone_homes_have_pins(markers, homes.homes(), screen.canvas())
   Layout { markers, has_more_detail: false }
 }

@@ -55,18 +55,6 @@ proof fn clear_pixels_are_apart(markers: [Marker], grid: Grid, screen: Screen) {
   claim are_apart(markers, screen.canvas())
 }
 
-proof fn lone_home_has_group(group: Frozen<Group>, home: Home, homes: [Home], canvas: Canvas) {
-  require northing_never_falls() and canvas.is_alone(home, homes) and is_settled(group, canvas)
-  require every other in group.homes() { homes.has(other) and canvas.shows(other) }
-  claim if group.homes().has(home) {
-    every other in group.homes() { other == home }
-  }
-
-  prove if group.homes().has(home) {
-    every other in group.homes() { canvas.overlaps(place_of(home), place_of(other)) }
-  }
-}
-
 proof fn lone_home_has_pin(marker: Marker, home: Home, homes: [Home], canvas: Canvas) {
   require northing_never_falls() and canvas.is_alone(home, homes)
   require marker.homes().count_of(home) == 1
@@ -79,28 +67,27 @@ proof fn lone_home_has_pin(marker: Marker, home: Home, homes: [Home], canvas: Ca
   }
 
   prove every group in marker.groups { group.homes().has(group.anchor) }
+
+  // The home is alone in its group, so it's that group's anchor.
   prove every group in marker.groups {
     if group.homes().has(home) {
       every other in group.homes() { other == home }
     }
-  } by {
-    lone_home_has_group(group, home, homes, canvas)
   }
 
   prove any group in marker.groups { group.homes().has(home) }
   prove any group in marker.groups { group.anchor == home }
+
+  // That overlaps the marker's anchor, which is therefore the same home.
   prove canvas.overlaps(place_of(home), place_of(marker.anchor())) and homes.has(marker.anchor())
   prove marker.anchor() == home
+
+  // And so is the anchor of any other group that was merged into the marker.
   prove every group in marker.groups {
     homes.has(group.anchor) and canvas.overlaps(place_of(home), place_of(group.anchor))
   }
 
   prove every group in marker.groups { group.anchor == home }
-  prove every group in marker.groups {
-    every other in group.homes() { other == home }
-  }
-
-  prove every other in marker.homes() { other == home }
 }
 
 proof fn lone_homes_have_pins(markers: [Marker], homes: [Home], canvas: Canvas) {
@@ -111,12 +98,6 @@ proof fn lone_homes_have_pins(markers: [Marker], homes: [Home], canvas: Canvas) 
   }
 
   claim if northing_never_falls() { pins_lone_homes(markers, homes, canvas) }
-
-  prove every marker in markers {
-    every home: Home {
-      marker.homes().count_of(home) <= times_counted(markers, home)
-    }
-  }
 
   prove every home in homes {
     if northing_never_falls() and canvas.is_alone(home, homes) {

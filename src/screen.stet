@@ -115,6 +115,7 @@ proof fn drawn_within(screen: Screen, home: Home, extent: Extent) {
   rows_keep_order(canvas, latitudes.low, home.latitude)
   rows_keep_order(canvas, home.latitude, latitudes.high)
   if longitudes.low < canvas.west <= longitudes.high {
+    // Across the 180th meridian the extent says nothing, but the screen's edges do.
     column_is_on_screen(canvas, home)
   } else {
     columns_keep_order(canvas, longitudes.low, home.longitude)
