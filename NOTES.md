@@ -18,6 +18,7 @@ A *marker* is a pin or a cluster.
 - A cluster is drawn at one of its own homes, toward where they're thickest, and not at their average. So it's never in a lake.
 - A higher byte limit keeps every marker's place, and adds more after them.
 - Two markers overlap if they're less than a marker's size apart both across and down, in whole pixels. One that would overlap several is merged into the nearest.
+- Homes that the tree keeps together, and that fit under one marker, are merged as one. So a home's cluster isn't always the one that's nearest to it.
 - Homes at the same spot, such as a tower's apartments, are one cluster at any zoom.
 - Homes beyond Web Mercator's 85.05° are counted, and drawn as if they were at that latitude.
 - Longitudes 180 and -180 are compared as different numbers, so a view that ends at one doesn't include a home listed at the other.

@@ -57,20 +57,27 @@ A request is one datagram of 42 bytes, and anything else is ignored. Numbers are
 
 ## What's proved, and what's tested
 
-These are proved, for any listings and any request whose handling finishes without a panic:
-- Each matching home is counted in exactly one marker, and no other home is counted.
-- A cluster's bytes give the number of its homes and their lowest and highest price. A pin's give its home's id and price.
+These are proved of the bytes of a reply, given the bytes of its request, for any listings. They cover each request whose handling finishes without a panic.
+- Each home that's in view and passes the filters is counted in exactly one marker, and no other home is counted. The total is the number of those homes.
+- A pin gives its home's place, id and price. A cluster gives the place of one of its homes, their number, and their lowest and highest price.
 - A reply is never larger than the request's byte limit, or than one datagram.
-- A request that isn't refused gets a total that's the number of matching homes, whatever its byte limit.
-- No two markers overlap at the pixels that the server works out for them.
+- A smaller byte limit, down to 36, gives the same total and never more markers.
+- No two markers overlap, in whole pixels, on the screen that the request describes.
+- A reply has status 0 if there's room for another marker. With that status, a home that overlaps no other has its own pin.
+- A request is refused just when the table above says, with that status, and every other is answered. A reply repeats the request's id, and holds as many markers as it says. A datagram that isn't a request gets nothing.
+
+It's also proved that the server sends nothing but those replies, at most one for each request and only to its sender, each from one version of the listings. Listings that have been accepted have no repeated id, and building the tree loses or repeats none of them.
+
+Where those proofs stop:
+- **Web Mercator's formula is only tested.** The two claims about overlap work out pixels for themselves, but share the server's `northing`, which turns a latitude into a distance up the map. The one about pins also takes it as given that `northing` never falls as the latitude rises. `stet run slow/every_latitude.stet` checks that at every latitude, and the gate checks a sample.
+- **They don't say that a reply is sent.** That a request ends, without a panic and in time, is only tested. Indexes and arithmetic that aren't proved safe are checked at run time, where a failure ends only that request.
 
 The rest is only tested:
-- Reading the CSV, reading a request's view and filters, which homes those match, and which requests are refused.
-- The projection to pixels, and the coordinates in a reply.
-- That the most spread-out group opens first, that a reply is as full as it can be, that a smaller limit never gives more markers, and that a home that overlaps no other gets its own pin if there's room.
-- The socket, `--allow`, reloads and shutdown. test/million_homes.py checks the built server against a plain scan of a million homes, and floods it.
-
-Indexes and arithmetic that aren't proved safe are checked at run time, where a failure ends only that request. Dropping a request after two seconds was only tried by hand.
+- Reading the CSV's values.
+- Which homes share a cluster: that the most spread-out group opens first, that only overlapping markers are merged, and that full detail leaves no home far from a marker. The search for the nearest marker to merge into is proved, but not the use of its answer.
+- That a higher limit keeps every marker's place, and that status 1 means there really are more markers.
+- That a request is dropped and logged after two seconds, both in a simulation and by freezing the built server.
+- The socket, `--allow`, reloads and shutdown. test/million_homes.py checks the built server against a plain scan of a million homes, and floods it. No test counts the 64 requests that it works on at once.
 
 ## Speed
 
@@ -79,3 +86,5 @@ With a million homes on four cores, it starts in under a second and holds about 
 ## The code
 
 In src/, main.stet has the socket and the flags, and answer.stet takes a datagram to its reply. On the way, protocol.stet reads and writes the bytes, tree.stet selects the matching homes, and layout.stet chooses the markers.
+
+The claims that a client relies on are in answer.stet. They're written in the terms of wire.stet and canvas.stet, which restate the protocol and the screen apart from the code, so a change to the protocol goes in both. pins.stet and limits.stet hold just proofs.

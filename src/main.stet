@@ -22,7 +22,7 @@ const request_timeout = 2s
 // Further requests wait in the socket's buffer, and are lost once that's full.
 const max_requests_in_progress = 64
 
-// Nothing is sent but those replies.
+// Only `handle_datagram` sends anything, so its claims cover every datagram that leaves.
 claim never uses Udp except [net.listen_udp, Udp.receive, handle_datagram]
 
 data Options {
