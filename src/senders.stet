@@ -2,8 +2,18 @@
 // sender's address can be forged, so answering everyone would let anyone flood a stranger.
 import addr
 
+// 127.0.0.0/8, the same in its IPv4-mapped form, and ::1.
+spec fn is_this_machine(sender: addr.Addr) -> Bool {
+  match sender {
+    :v4(bits) => bits >> 24 == 127
+    :v6(high, low) => high == 0 and (low >> 24 == 0xffff7f or low == 1)
+  }
+}
+
 // With no networks listed, only this machine is answered.
 pub fn is_allowed(sender: addr.Addr, networks: [addr.Net]) -> Bool {
+  claim if networks.is_empty() { result == is_this_machine(sender) }
+
   if networks.is_empty() { return sender.unmapped().scope() is :loopback }
   networks.any(network => network.contains(sender))
 }
