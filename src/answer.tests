@@ -66,6 +66,17 @@ fn ask(query: client.Query, tree: Tree) -> client.Summary {
   decode(reply_to(query.bytes(), tree) else panic("it's a request"))
 }
 
+test "a view that ends on the 180th meridian has the homes on it, however either is written" {
+  tree = Tree.new([
+    Home { id: 1, latitude: -168_000_000, longitude: 1_800_000_000, price: 100, bedrooms: 1 },
+    Home { id: 2, latitude: -168_000_000, longitude: -1_800_000_000, price: 200, bedrooms: 1 },
+  ])
+  edge = each(180.0, -180.0)
+  (west, east) = each((170.0, edge), (edge, -170.0), (edge, edge))
+  marks = ask(client.Query { west, east }, tree).marks
+  expect marks is [:cluster(-168_000_000, _, 2, 100, 200)]
+}
+
 fn wanted_homes(region: Region) -> List<Home> {
   region.homes.filter(home => {
     region.query.wants((home.latitude, home.longitude), home.price, home.bedrooms)
