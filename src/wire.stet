@@ -68,12 +68,19 @@ pub spec fn is_valid_request(datagram: [u8]) -> Bool {
   is_request(datagram) and asked_in(datagram).refusal() is none
 }
 
-// Whether the home is in view and passes the filters. A view that crosses the 180th meridian leaves
-// out just the longitudes between its east edge and its west edge.
+// Whether you meet this meridian on the way east from the view's west edge to its east edge.
+// Longitudes that are a full turn apart, as 180 and -180 are, name the same one.
+spec fn Asked.spans(self, longitude: Int) -> Bool {
+  end = if @west <= @east { @east } else { @east + 360 * degree }
+  @west <= longitude - 360 * degree <= end
+    or @west <= longitude <= end
+    or @west <= longitude + 360 * degree <= end
+}
+
+// Whether the home is in view and passes the filters.
 pub spec fn Asked.wants(self, home: Home) -> Bool {
   @south <= home.latitude <= @north
-    and (@west <= home.longitude <= @east
-      or (@east < @west and not (@east < home.longitude < @west)))
+    and @spans(home.longitude)
     and @min_price <= home.price <= @max_price
     and @min_bedrooms <= home.bedrooms <= @max_bedrooms
 }
