@@ -21,7 +21,7 @@ A *marker* is a pin or a cluster.
 - Homes that the tree keeps together, and that fit under one marker, are merged as one. So a home's cluster isn't always the one that's nearest to it.
 - Homes at the same spot, such as a tower's apartments, are one cluster at any zoom.
 - Homes beyond Web Mercator's 85.05° are counted, and drawn as if they were at that latitude.
-- Longitudes 180 and -180 are compared as different numbers, so a view that ends at one doesn't include a home listed at the other.
+- Longitudes 180 and -180 are one meridian, so a view that ends at either has the homes listed at both. A marker gives its home's longitude as it's listed. A view of the whole world draws 180 at its right edge, and -180 at its left.
 - A price is a whole number up to 4,294,967,295, in one currency. Bedrooms are a whole number up to 255. Every home needs both.
 - The CSV's columns may be in any order, and others are ignored. Its coordinates are rounded to seven decimal places.
 - One reply never mixes the listings from before and after a reload.

@@ -128,12 +128,12 @@ pub fn Request.query(self) -> Query fails Refusal {
 
 fn Request.view(self) -> View? {
   if @south > @north { return none }
-  View {
-    south: try Latitude.of(@south),
-    west: try Longitude.of(@west),
-    north: try Latitude.of(@north),
-    east: try Longitude.of(@east),
-  }
+  View(
+    try Latitude.of(@south),
+    try Longitude.of(@west),
+    try Latitude.of(@north),
+    try Longitude.of(@east),
+  )
 }
 
 fn Request.screen(self, view: View) -> Screen? {

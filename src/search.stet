@@ -1,9 +1,22 @@
 // What a house hunter is looking for: the part of the map that's in view, and the filters.
 import ./extent { Extent, Range }
-import ./home { Home, Latitude, Longitude }
+import ./home { Home, Latitude, Longitude, units_per_degree }
+
+const half_turn = 180 * units_per_degree
 
 // Includes its edges. If `west` is greater than `east`, the view crosses the 180th meridian.
 pub data View { south: Latitude, west: Longitude, north: Latitude, east: Longitude }
+
+// A home on the 180th meridian may be listed at 180 or at -180. So a view that ends there is made
+// to cross it, by no distance, which takes in both. A view of the whole world has both already.
+pub fn View.new(south: Latitude, west: Longitude, north: Latitude, east: Longitude) -> View {
+  View {
+    south,
+    west: if west == -half_turn and east != half_turn { half_turn } else { west },
+    north,
+    east: if east == half_turn and west != -half_turn { -half_turn } else { east },
+  }
+}
 
 pub fn View.wraps(self) -> Bool { @west > @east }
 

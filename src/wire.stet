@@ -85,12 +85,15 @@ pub spec fn Asked.wants(self, home: Home) -> Bool {
     and @min_bedrooms <= home.bedrooms <= @max_bedrooms
 }
 
+// Unless the view is of the whole world, an edge on the 180th meridian is written as a crossing of
+// it. That's the same edge, but a home at either of its longitudes is then drawn on it.
 pub spec fn Asked.canvas(self) -> Canvas {
+  is_whole_world = @east - @west == 360 * degree
   Canvas {
     south: @south,
-    west: @west,
+    west: if @west.abs() == 180 * degree and not is_whole_world { 180 * degree } else { @west },
     north: @north,
-    east: @east,
+    east: if @east.abs() == 180 * degree and not is_whole_world { -180 * degree } else { @east },
     width: @width,
     height: @height,
     marker_size: @marker_size,
