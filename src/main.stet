@@ -6,7 +6,7 @@ import addr
 import cli
 import cores
 import io
-import net
+import net { Reload }
 import serving
 import settings
 import tasks
@@ -111,6 +111,9 @@ fn serve(socket: net.Socket, allowed: [addr.Net]) -> Bool {
 }
 
 fn main() -> u8 {
+  // SIGHUP ends a process that hasn't yet asked for it, so that comes before the long wait to load.
+  claim before load(_) { Reload.wait called }
+
   options = cli.read<Options>("map-server") catch e { return cli.report(e) }
   file = options.listings.path()
   tree = load(file) catch e { return io.report(2, "map-server: {e}") }
