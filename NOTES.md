@@ -24,5 +24,6 @@ A *marker* is a pin or a cluster.
 - Longitudes 180 and -180 are one meridian, so a view that ends at either has the homes listed at both. A marker gives its home's longitude as it's listed. A view of the whole world draws 180 at its right edge, and -180 at its left.
 - A price is a whole number up to 4,294,967,295, in one currency. Bedrooms are a whole number up to 255. Every home needs both.
 - The CSV's columns may be in any order, and others are ignored. Its coordinates are rounded to seven decimal places.
+- A SIGHUP that arrives while the server is starting makes it read the listings again once it's listening.
 - One reply never mixes the listings from before and after a reload.
 - The server works on 64 requests at once, and more wait in the socket's buffer. One that isn't finished two seconds after it's taken up is logged, and gets no reply.

@@ -114,6 +114,8 @@ fn main() -> u8 {
   // SIGHUP ends a process that hasn't yet asked for it, so that comes before the long wait to load.
   claim before load(_) { Reload.wait called }
 
+  // This returns at once. A signal from here on is kept for `reload_on_sighup`.
+  _ = Reload.wait(-1)
   options = cli.read<Options>("map-server") catch e { return cli.report(e) }
   file = options.listings.path()
   tree = load(file) catch e { return io.report(2, "map-server: {e}") }
