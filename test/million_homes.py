@@ -117,6 +117,17 @@ def check_recovery_from_flood(client):
     raise AssertionError("the server didn't recover")
 
 
+def check_no_backlog(client):
+    """Sends half a minute's work at once, which should all be done or dropped in two seconds."""
+    with socket.socket(socket.AF_INET, socket.SOCK_DGRAM) as flooder:
+        for _ in range(3000):
+            flooder.sendto(request(WORLD, ANY_PRICE, (1, 5), (1280, 800, 32), 1200), ADDRESS)
+
+    time.sleep(4)
+    client.settimeout(3)
+    assert ask_for_total(client) == 1_000_001
+
+
 def cpu_ticks(process):
     with open(f"/proc/{process.pid}/stat") as file:
         return sum(map(int, file.read().split()[13:15]))
@@ -179,13 +190,15 @@ def main():
         assert check_view(client, homes, country, ANY_PRICE, (1, 5), (65_535, 65_535, 8)) == 3118
         check_timeout(client, server, country)
         check_reload(client, server)
+        check_no_backlog(client)
         check_recovery_from_flood(client)
 
         server.terminate()
         assert server.wait(10) == 0
     finally:
         server.kill()
-        print(pathlib.Path("server.log").read_text(), end="")
+        log = pathlib.Path("server.log").read_text().splitlines()
+        print(*dict.fromkeys(log), sep="\n")  # A flood repeats one line many times.
 
 
 main()
