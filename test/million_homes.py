@@ -4,6 +4,7 @@ import math
 import os
 import pathlib
 import random
+import select
 import signal
 import socket
 import struct
@@ -117,6 +118,27 @@ def check_recovery_from_flood(client):
     raise AssertionError("the server didn't recover")
 
 
+def check_replies_are_fresh(degrees):
+    """Overloads the server with a mix of requests. It may drop them, but not answer them late."""
+    rng, view = random.Random(2), [edge * DEGREE for edge in degrees]
+    quick = request(view, ANY_PRICE, ANY_BEDROOMS, (1280, 800, 32), 1200)
+    filtered = request(view, ANY_PRICE, (1, 5), (1280, 800, 32), 1200)
+    slowest = request(view, ANY_PRICE, ANY_BEDROOMS, (1, 3000, 1), 65_535)
+    start, sent_at, waits = time.monotonic(), [], []
+    with socket.socket(socket.AF_INET, socket.SOCK_DGRAM) as client:
+        while (now := time.monotonic() - start) < 7:
+            while len(sent_at) < now * 500:
+                [chosen] = rng.choices([quick, filtered, slowest], [100, 100, 1])
+                client.sendto(chosen[:4] + len(sent_at).to_bytes(4, "big") + chosen[8:], ADDRESS)
+                sent_at.append(time.monotonic())
+            if select.select([client], [], [], 0.002)[0]:
+                number = int.from_bytes(client.recv(1 << 16)[4:8], "big")
+                waits.append(time.monotonic() - sent_at[number])
+
+    # The limit is two seconds. The rest allows for this script sharing the cores with the server.
+    assert max(waits) < 3.5, f"a reply came after {max(waits):.1f} s"
+
+
 def check_no_backlog(client):
     """Sends half a minute's work at once, which should all be done or dropped in two seconds."""
     with socket.socket(socket.AF_INET, socket.SOCK_DGRAM) as flooder:
@@ -190,6 +212,7 @@ def main():
         assert check_view(client, homes, country, ANY_PRICE, (1, 5), (65_535, 65_535, 8)) == 3118
         check_timeout(client, server, country)
         check_reload(client, server)
+        check_replies_are_fresh(country)
         check_no_backlog(client)
         check_recovery_from_flood(client)
 
