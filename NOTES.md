@@ -26,4 +26,4 @@ A *marker* is a pin or a cluster.
 - The CSV's columns may be in any order, and others are ignored. Its coordinates are rounded to seven decimal places.
 - A SIGHUP that arrives while the server is starting makes it read the listings again once it's listening.
 - One reply never mixes the listings from before and after a reload.
-- The server works on 64 requests at once, and more wait in the socket's buffer. One that isn't finished two seconds after it's taken up is logged, and gets no reply.
+- The server takes up requests as they arrive, up to 4,096 at once. One that isn't finished two seconds later is logged, and gets no reply. Any more wait in the socket's buffer, for about two seconds at most, or are lost if that's full.

@@ -77,7 +77,7 @@ The rest is only tested:
 - Which homes share a cluster: that the most spread-out group opens first, that only overlapping markers are merged, and that full detail leaves no home far from a marker. The search for the nearest marker to merge into is proved, but not the use of its answer.
 - That a higher limit keeps every marker's place, and that status 1 means there really are more markers.
 - That a request is dropped and logged after two seconds, both in a simulation and by freezing the built server.
-- The socket, `--allow`, reloads and shutdown. test/million_homes.py checks the built server against a plain scan of a million homes, and floods it. No test counts the 64 requests that it works on at once.
+- The socket, `--allow`, reloads and shutdown. test/million_homes.py checks the built server against a plain scan of a million homes, and floods it. No test counts the 4,096 requests that it takes up at once.
 
 ## Speed
 

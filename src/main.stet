@@ -19,8 +19,10 @@ import ./tree { Tree }
 // By now the house hunter has moved on, and the work would only hold up newer requests.
 const request_timeout = 2s
 
-// Further requests wait in the socket's buffer, and are lost once that's full.
-const max_requests_in_progress = 64
+// Most of these are only waiting for a helper thread. A request's time doesn't run while it's in
+// the socket's buffer, so this is more than the 2,500 or so that fit there, and one timeout clears
+// any backlog.
+const max_requests_in_progress = 4096
 
 // Only `handle_datagram` sends anything, so its claims cover every datagram that leaves.
 claim never uses Udp except [net.listen_udp, Udp.receive, handle_datagram]
