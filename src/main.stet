@@ -60,6 +60,13 @@ fn reload_on_sighup(file: Path) {
 }
 
 fn next_datagram(socket: net.Socket, allowed: [addr.Net]) -> tasks.Next<Datagram> {
+  // Only an allowed sender's datagram is taken up, and it's marked with that sender.
+  claim if result is :ok(datagram) {
+    datagram.sender.endpoint() is some(endpoint)
+      and senders.is_allowed(endpoint.address, allowed)
+      and any Udp.receive returned :ok(_, sender) { sender == datagram.sender }
+  }
+
   var bytes = List<u8>()
   match Udp.receive(socket, edit bytes, protocol.request_size) {
     :ok(_, sender) => {
