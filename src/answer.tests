@@ -77,6 +77,21 @@ test "a view that ends on the 180th meridian has the homes on it, however either
   expect marks is [:cluster(-168_000_000, _, 2, 100, 200)]
 }
 
+test "in a wide view across the 180th meridian, the more spread-out pair is opened first" {
+  // The first two are drawn 182 pixels apart, and the other two 212.
+  places = [(0, 1), (0, 179), (50, -179), (-50, -1)]
+  tree = Tree.new(List.filled_by(places.size, i => Home {
+    id: u64(i),
+    latitude: Latitude(places[i].0 * 10_000_000),
+    longitude: Longitude(places[i].1 * 10_000_000),
+    price: 1,
+    bedrooms: 1,
+  }))
+
+  query = client.Query { west: 90.0, east: 80.0, width: 350, height: 360, byte_limit: 78 }
+  expect ask(query, tree).marks.map(mark => mark.count()) == [2, 1, 1]
+}
+
 fn wanted_homes(region: Region) -> List<Home> {
   region.homes.filter(home => {
     region.query.wants((home.latitude, home.longitude), home.price, home.bedrooms)
