@@ -1,6 +1,7 @@
+import random
 import ./home { Home, Latitude, Longitude }
 import ./protocol
-import ./samples { Level, SampleHome, SampleSearch, homes_from }
+import ./samples { Level, SampleHome, SampleSearch, Step, homes_from }
 import ./screen { Spread, overlap }
 import ./search { Search, View }
 import ./towns { Region }
@@ -155,6 +156,43 @@ test "given room, a home that overlaps no other has its own pin" (scene: Scene) 
   }
 }
 
+// One home for each spot that the group has homes at.
+fn spots_in(group: Frozen<Group>) -> List<Home> {
+  (a, b) = group.open() else return [group.anchor]
+  spots_in(a) + spots_in(b)
+}
+
+// This goes by where each home is drawn, and not by the group's extent as the server does.
+fn measured_spread(group: Frozen<Group>, screen: Screen) -> Spread {
+  pixels = spots_in(group).map(home => screen.pixel_of(home))
+  Spread {
+    width: gap_between(pixels.map(pixel => pixel.x)),
+    height: gap_between(pixels.map(pixel => pixel.y)),
+  }
+}
+
+fn gap_between(positions: [Int]) -> Int {
+  sorted = positions.sorted()
+  sorted[sorted.size - 1] - sorted[0]
+}
+
+fn expect_most_spread_out_first(homes: Frozen<Group>, screen: Screen) {
+  full = lay_out(homes, screen, no_limit).markers
+  for limit in 1..min(full.size, 30) {
+    // A run stops just before it would open the group that gives the next marker.
+    groups = lay_out(homes, screen, limit).markers.flat_map(marker => marker.groups)
+    next = groups.first_where(
+      group => group.open() is some((_, leaving)) and leaving.anchor == full[limit].anchor()
+    ) else panic("a new marker comes from one of the groups")
+    opened = measured_spread(next, screen)
+    for group in groups {
+      Spread { width, height } = measured_spread(group, screen)
+      expect max(width, height) < screen.marker_size
+        or width.pow(2) + height.pow(2) <= opened.width.pow(2) + opened.height.pow(2)
+    }
+  }
+}
+
 test "at any zoom, each new marker comes from the most spread-out group" (
   seed: u32,
   leaf_size: Level,
@@ -162,18 +200,22 @@ test "at any zoom, each new marker comes from the most spread-out group" (
   region = Region.from_seed(seed)
   query = (protocol.parse_request(region.query.bytes()) else panic("it's a request")).query()
   homes = Tree.new(region.homes, leaf_size * leaf_size).select(query.search) else return
-  full = lay_out(homes, query.screen, no_limit).markers
-  for limit in 1..min(full.size, 30) {
-    // A run stops just before it would open the group that gives the next marker.
-    groups = lay_out(homes, query.screen, limit).markers.flat_map(marker => marker.groups)
-    next = groups.first_where(
-      group => group.open() is some((_, leaving)) and leaving.anchor == full[limit].anchor()
-    ) else panic("a new marker comes from one of the groups")
-    opened = query.screen.spread_of(next.extent)
-    for group in groups {
-      Spread { width, height } = query.screen.spread_of(group.extent)
-      expect max(width, height) < query.screen.marker_size
-        or width.pow(2) + height.pow(2) <= opened.width.pow(2) + opened.height.pow(2)
-    }
-  }
+  expect_most_spread_out_first(homes, query.screen)
+}
+
+test "wherever a map of the world is cut, each new marker comes from the most spread-out group" (
+  seed: u32,
+  cut: Step,
+) {
+  var rng = random.new(seed)
+  samples = List.filled_by(12, _ => SampleHome {
+    row: Step(rng.below(13) - 6),
+    column: Step(rng.below(13) - 6),
+    price: 1,
+    bedrooms: 1,
+  })
+
+  search = SampleSearch { columns: (cut, if cut == -6 { 6 } else { Step(cut - 1) }) }.search()
+  homes = Tree.new(homes_from(samples)).select(search) else return
+  expect_most_spread_out_first(homes, Screen(search.view, 120, 120, 5))
 }
