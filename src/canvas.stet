@@ -88,8 +88,3 @@ pub proof fn rows_keep_order(canvas: Canvas, south: Int, north: Int) {
   prove northing(south.clamp(-pole, pole)) <= northing(north.clamp(-pole, pole))
   prove northing(canvas.south.clamp(-pole, pole)) <= northing(canvas.north.clamp(-pole, pole))
 }
-
-pub proof fn column_is_on_screen(canvas: Canvas, home: Home) {
-  require canvas.width >= 0 and canvas.west <= full_turn / 2 and canvas.shows(home)
-  claim 0 <= canvas.column(home.longitude) <= canvas.width
-}

@@ -49,7 +49,7 @@ fn offer(edit queue: Heap<Candidate>, screen: Screen, markers: [Marker], marker:
   proved require others_are_queued(markers, queue.items(), screen.canvas(), marker, slot)
   claim all_are_queued(markers, queue.items(), screen.canvas())
 
-  spread = screen.spread_of(markers[marker].groups[slot].extent)
+  spread = screen.spread_of(markers[marker].groups[slot])
   if spread.width < screen.marker_size and spread.height < screen.marker_size { return }
   queue.push(
     Candidate { diagonal_squared: spread.diagonal_squared(), marker, slot },

@@ -162,7 +162,7 @@ fn spots_in(group: Frozen<Group>) -> List<Home> {
   spots_in(a) + spots_in(b)
 }
 
-// This goes by where each home is drawn, and not by the group's extent as the server does.
+// This goes by where each home is drawn, and doesn't use `spread_of`.
 fn measured_spread(group: Frozen<Group>, screen: Screen) -> Spread {
   pixels = spots_in(group).map(home => screen.pixel_of(home))
   Spread {

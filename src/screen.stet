@@ -1,10 +1,9 @@
 // Where homes are drawn on the house hunter's screen, which shows the view in Web Mercator.
-import ./canvas {
-  Canvas, column_is_on_screen, columns_keep_order, northing_never_falls, rows_keep_order,
-}
-import ./extent { Extent }
+import ./canvas { Canvas, columns_keep_order, northing_never_falls, rows_keep_order }
+import ./extent { Range }
 import ./home { Home, Latitude, units_per_degree }
 import ./search { View }
+import ./tree { Group }
 
 const full_turn = 360 * units_per_degree
 
@@ -94,43 +93,56 @@ pub fn Screen.pixel_of(self, home: Home) -> Pixel {
   Pixel { x: @x_of(home.longitude), y: @y_of(home.latitude) }
 }
 
-spec fn Screen.is_drawn_within(self, home: Home, extent: Extent) -> Bool {
-  Extent { latitudes, longitudes, .. } = extent
-  canvas = @canvas()
-  (column, row) = (canvas.column(home.longitude), canvas.row(home.latitude))
-  canvas.row(latitudes.high) <= row <= canvas.row(latitudes.low)
-    and if longitudes.low < @view.west <= longitudes.high {
-      0 <= column <= @width
-    } else {
-      canvas.column(longitudes.low) <= column <= canvas.column(longitudes.high)
-    }
-}
+// The first and last of the columns that a group's homes are drawn in.
+// allow(deep-input): it goes no deeper than the tree's cuts, of which there are 64 at most.
+fn Screen.columns_of(self, group: Frozen<Group>) -> Range {
+  decreases group.count
+  claim terminates
+  claim every home in group.homes() { result.has(@canvas().column(home.longitude)) }
 
-proof fn drawn_within(screen: Screen, home: Home, extent: Extent) {
-  require northing_never_falls() and extent.holds(home) and screen.canvas().shows(home)
-  claim screen.is_drawn_within(home, extent)
-
-  Extent { latitudes, longitudes, .. } = extent
-  canvas = screen.canvas()
-  rows_keep_order(canvas, latitudes.low, home.latitude)
-  rows_keep_order(canvas, home.latitude, latitudes.high)
-  if longitudes.low < canvas.west <= longitudes.high {
-    // Across the 180th meridian the extent says nothing, but the screen's edges do.
-    column_is_on_screen(canvas, home)
-  } else {
-    columns_keep_order(canvas, longitudes.low, home.longitude)
-    columns_keep_order(canvas, home.longitude, longitudes.high)
+  // Across the 180th meridian, the homes at the ends of the extent aren't the outermost on screen.
+  Range { low, high } = group.extent.longitudes
+  if low < @view.west <= high {
+    (a, b) = group.open() else panic("a group with two longitudes isn't at one spot")
+    return @columns_of(a).union(@columns_of(b))
   }
+
+  prove every home in group.homes() {
+    @canvas().column(low) <= @canvas().column(home.longitude) <= @canvas().column(high)
+  } by {
+    columns_keep_order(@canvas(), low, home.longitude)
+    columns_keep_order(@canvas(), home.longitude, high)
+  }
+
+  Range { low: @x_of(low), high: @x_of(high) }
 }
 
-// The extent has to be that of homes in view. If they're on both sides of the 180th meridian, it
-// doesn't tell how far apart they are, so they're taken to span the screen.
-pub fn Screen.spread_of(self, extent: Extent) -> Spread {
-  proved require extent.is_on_globe()
+fn Screen.rows_of(self, group: Frozen<Group>) -> Range {
   claim if northing_never_falls() {
-    every a: Home {
-      every b: Home {
-        if extent.holds(a) and extent.holds(b) and @canvas().shows(a) and @canvas().shows(b) {
+    every home in group.homes() {
+      if @canvas().shows(home) { result.has(@canvas().row(home.latitude)) }
+    }
+  }
+
+  Range { low, high } = group.extent.latitudes
+  prove every home in group.homes() {
+    if northing_never_falls() and @canvas().shows(home) {
+      @canvas().row(high) <= @canvas().row(home.latitude) <= @canvas().row(low)
+    }
+  } by {
+    rows_keep_order(@canvas(), low, home.latitude)
+    rows_keep_order(@canvas(), home.latitude, high)
+  }
+
+  Range { low: @y_of(high), high: @y_of(low) }
+}
+
+// The group's homes have to be in view.
+pub fn Screen.spread_of(self, group: Frozen<Group>) -> Spread {
+  claim if northing_never_falls() {
+    every a in group.homes() {
+      every b in group.homes() {
+        if @canvas().shows(a) and @canvas().shows(b) {
           @canvas().column(a.longitude) - @canvas().column(b.longitude) <= result.width
             and @canvas().row(a.latitude) - @canvas().row(b.latitude) <= result.height
         }
@@ -138,20 +150,8 @@ pub fn Screen.spread_of(self, extent: Extent) -> Spread {
     }
   }
 
-  prove every home: Home {
-    if northing_never_falls() and extent.holds(home) and @canvas().shows(home) {
-      @is_drawn_within(home, extent)
-    }
-  } by {
-    drawn_within(self, home, extent)
-  }
-
-  Extent { latitudes, longitudes, .. } = extent
-  is_on_both_sides = longitudes.low < @view.west <= longitudes.high
-  Spread {
-    width: if is_on_both_sides { @width } else { @x_of(longitudes.high) - @x_of(longitudes.low) },
-    height: @y_of(latitudes.low) - @y_of(latitudes.high),
-  }
+  (columns, rows) = (@columns_of(group), @rows_of(group))
+  Spread { width: columns.high - columns.low, height: rows.high - rows.low }
 }
 
 // Whether a marker at one pixel is wholly beside or above a marker at the other.

@@ -1,5 +1,6 @@
 import ./home { Latitude, Longitude }
 import ./samples { SampleHome, SampleSearch, homes_from }
+import ./tree { Tree }
 
 const world = View {
   south: -900_000_000,
@@ -40,9 +41,9 @@ test "homes in view are on screen, and no further apart than their spread" (
 ) {
   search = sample.search()
   homes = homes_from(samples).filter(home => search.matches(home))
-  if homes.is_empty() { return }
+  group = Tree.new(homes).select(search) else return
   screen = Screen(search.view, width, height, 1)
-  spread = screen.spread_of(Extent.of(homes))
+  spread = screen.spread_of(group)
   pixels = homes.map(home => screen.pixel_of(home))
   for a in pixels {
     expect 0 <= a.x <= width and 0 <= a.y <= height
