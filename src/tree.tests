@@ -1,4 +1,4 @@
-import ./samples { Level, SampleHome, SampleSearch, homes_from }
+import ./samples { Level, SampleHome, SampleSearch, Step, homes_from }
 
 fn list_homes(group: Group) -> List<Home> {
   match group.parts {
@@ -30,6 +30,17 @@ test "the tree selects what a scan would" (
   expect group.count == expected.size and expected.has(group.anchor)
   expect group.extent.prices.low == expected.map(home => Int(home.price)).min()
   expect group.extent.prices.high == expected.map(home => Int(home.price)).max()
+}
+
+test "a group is cut across its longer side, so a cluster isn't a thin strip of the map" {
+  is_tall = each(true, false)
+  homes = homes_from([(0, 0), (0, 1), (6, 0), (6, 1)].map(((along, across)) => {
+    (row, column) = if is_tall { (along, across) } else { (across, along) }
+    SampleHome { row: Step(row), column: Step(column), price: 1, bedrooms: 1 }
+  }))
+
+  (a, b) = build(homes, each(1, 64)).open() else panic("they're at four spots")
+  expect list_homes(a.value) == homes[..2] and list_homes(b.value) == homes[2..]
 }
 
 test "homes at one spot stay in one leaf, however many there are" {
