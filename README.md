@@ -31,7 +31,7 @@ A request is one datagram of 42 bytes, and anything else is ignored. Numbers are
 |-|-|-|
 | 0 | 4 bytes | `MAP?` |
 | 4 | u32 | An id, which the reply repeats. Replies can come out of order |
-| 8 | 4 × i32 | The view's south, west, north and east. If west > east, it crosses the 180th meridian |
+| 8 | 4 × i32 | The view's south, west, north and east. If west > east, it crosses the 180th meridian. The whole world is -180° to 180° |
 | 24 | 2 × u32 | The lowest and highest price |
 | 32 | 2 × u8 | The fewest and most bedrooms |
 | 34 | 3 × u16 | The map's width and height, and a marker's size, in pixels |
@@ -48,7 +48,7 @@ A request is one datagram of 42 bytes, and anything else is ignored. Numbers are
 
 | Status | Meaning |
 |-|-|
-| 0 | This is all the detail that the screen can show |
+| 0 | A higher byte limit would give no more markers |
 | 1 | A higher byte limit would give more markers, up to UDP's own limit of 65,507 bytes |
 | 2 | Refused: a coordinate is off the globe, or south > north |
 | 3 | Refused: a filter's low end is above its high end |
@@ -66,7 +66,7 @@ These are proved of the bytes of a reply, given the bytes of its request, for an
 - A reply has status 0 if there's room for another marker. With that status, a home that overlaps no other has its own pin.
 - A request is refused just when the table above says, with that status, and every other is answered. A reply repeats the request's id, and holds as many markers as it says. A datagram that isn't a request gets nothing.
 
-It's also proved that the server sends nothing but those replies, at most one for each request and only to its sender, each from one version of the listings. Listings that have been accepted have no repeated id, and building the tree loses or repeats none of them.
+It's also proved that the server sends nothing but those replies, each from one version of the listings, and that handling a request sends one at most, to its sender. A datagram is only taken up if its sender is allowed, which with no `--allow` means just 127.0.0.0/8 and ::1. Listings that have been accepted have no repeated id, and building the tree loses or repeats none of them.
 
 Where those proofs stop:
 - **Web Mercator's formula is only tested.** The two claims about overlap work out pixels for themselves, but share the server's `northing`, which turns a latitude into a distance up the map. The one about pins also takes it as given that `northing` never falls as the latitude rises. `stet run slow/every_latitude.stet` checks that at every latitude, and the gate checks a sample.
@@ -76,12 +76,15 @@ The rest is only tested:
 - Reading the CSV's values.
 - Which homes share a cluster: that the most spread-out group opens first, that only overlapping markers are merged, and that full detail leaves no home far from a marker. The search for the nearest marker to merge into is proved, but not the use of its answer.
 - That a higher limit keeps every marker's place, and that status 1 means there really are more markers.
-- That a request is dropped and logged after two seconds, both in a simulation and by freezing the built server.
-- The socket, `--allow`, reloads and shutdown. test/million_homes.py checks the built server against a plain scan of a million homes, and floods it. No test counts the 4,096 requests that it takes up at once.
+- That each datagram is handled just once, and as it arrived.
+- That a request is dropped and logged after two seconds, both in a simulation and by freezing the built server, and that an overload leaves no backlog.
+- The socket, the networks in `--allow`, reloads (even during startup) and shutdown. test/million_homes.py checks the built server against a plain scan of a million homes, and floods it. No test counts the 4,096 requests that it takes up at once.
 
 ## Speed
 
 With a million homes on four cores, it starts in under a second and holds about 60 MB, or 240 MB during a reload. A reply takes about 0.2 ms with no filters, 2 ms for a filtered city of 70,000 homes, and 30 ms for a filtered view of them all. The worst request found, for a map one pixel wide with one-pixel markers, takes a second and 160 MB.
+
+Requests share the cores, so about 100 filtered views of all million homes in a second are an overload, and so are 5 of the worst request. Quick requests then wait too, and any that take two seconds are dropped.
 
 ## The code
 

@@ -50,7 +50,7 @@ fn leaf(take homes: List<Home>) -> Frozen<Group> {
   })
 }
 
-// The anchor comes from the larger half, so a cluster is drawn where its homes are thickest.
+// The anchor comes from the larger half, so a large cluster is drawn where its homes are thick.
 fn fork(take a: Frozen<Group>, take b: Frozen<Group>) -> Frozen<Group> {
   Frozen.of(Group {
     count: a.count + b.count,
@@ -155,9 +155,9 @@ pub fn Tree.new(take homes: List<Home>, leaf_size: Size = default_leaf_size) -> 
   Tree { root: if homes.is_empty() { none } else { build(homes, leaf_size) } }
 }
 
-// Returns a group of just the homes that match, or none if no home does. So whatever is worked out
-// from the result can't depend on a home that was filtered out. Subtrees that match whole are
-// shared and not copied.
+// Returns a group of just the homes that match, or none if no home does. So no count, price or
+// place that's read from the result can be that of a home that was filtered out. Subtrees that
+// match whole are shared and not copied.
 pub fn Tree.select(self, search: Search) -> Frozen<Group>? {
   claim homes_of(result) == @homes().filter(home => search.matches(home))
 
