@@ -120,7 +120,6 @@ pub proof fn smaller_limit_gives_less(small: [u8], large: [u8], tree: Tree) {
     prove identical(a, protocol.Request { ..b, byte_limit: a.byte_limit })
     if a.query() returns lower and b.query() returns higher {
       prove identical(lower.search, higher.search) and identical(lower.screen, higher.screen)
-      prove lower.max_markers <= higher.max_markers
       smaller_summary(tree, lower, higher)
     }
   }

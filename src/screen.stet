@@ -130,6 +130,7 @@ fn Screen.rows_of(self, group: Frozen<Group>) -> Range {
       @canvas().row(high) <= @canvas().row(home.latitude) <= @canvas().row(low)
     }
   } by {
+    // Rows count down the screen, so the highest latitude has the first of them.
     rows_keep_order(@canvas(), low, home.latitude)
     rows_keep_order(@canvas(), home.latitude, high)
   }
