@@ -1,12 +1,7 @@
 # Notes
 
 ## Open questions about the spec
-- **Where do the listings come from?** The spec doesn't say, so they're read from a CSV file. No request changes them.
-- **How large is the screen?** The spec's request doesn't say, and overlap depends on it. So a request also has the map's size and a marker's size, in pixels. The map is taken to be Web Mercator with north up, and markers to be squares of one size.
-- **What if the byte limit can't hold even one cluster?** No reply could then count every home, so the request is refused.
-- **Should a stretched screen be refused?** Any sizes are accepted. A map that's 1 by 3,000 pixels, with one-pixel markers and a limit of 65,535, takes a second on a million homes, and 20 of those a second cost other house hunters half of their replies. So the web tier shouldn't let a browser choose the sizes and the limit freely. The alternative is to refuse a screen whose shape is far from its view's.
 - **Where should a small cluster be drawn?** Once the tree is down to 64 homes, it's at the first of them in the file. So with one home in London, then 63 in Seattle, and room for one marker, all 64 are drawn in London. Finding where they're thickest would slow every filtered request.
-- **How does a client ask for a full turn that's centered elsewhere?** A view whose west equals its east has no width, and so does 180 to -180. For a full turn from 90°, send an east of 89.9999999°. The alternative is to read equal edges as the whole world.
 
 ## Rules that must always hold
 A *marker* is a pin or a cluster.
@@ -24,6 +19,8 @@ A *marker* is a pin or a cluster.
 - Homes that the tree keeps together, and that fit under one marker, are merged as one. So a home's cluster isn't always the one that's nearest to it, and even with status 0 it can be almost two markers' widths away.
 - Homes at the same spot, such as a tower's apartments, are one cluster at any zoom.
 - Homes beyond Web Mercator's 85.05° are counted, and drawn as if they were at that latitude.
+- The map is Web Mercator with north up, and markers are squares of one size. A screen of any shape is answered, however stretched.
+- A view whose west equals its east has no width, and nor does 180 to -180. For a full turn from 90°, send an east of 89.9999999°.
 - Longitudes 180 and -180 are one meridian, so a view that ends at either has the homes listed at both. A marker gives its home's longitude as it's listed. A view of the whole world draws 180 at its right edge, and -180 at its left.
 - A price is a whole number up to 4,294,967,295, in one currency. Bedrooms are a whole number up to 255. Every home needs both.
 - The CSV has to be UTF-8, and can't repeat a column's name. Its columns may be in any order, and others are ignored. Its coordinates are rounded to seven decimal places.
