@@ -1,3 +1,4 @@
+import random
 import ./client { decode, refusal }
 import ./home { Home, Latitude, Longitude }
 import ./samples { Level, SampleHome, homes_from }
@@ -144,4 +145,82 @@ test "with all the detail, no home is two markers' widths from the nearest marke
     place = (i32(home.latitude), i32(home.longitude))
     expect marks.any(mark => query.pixels_between(place, mark.place()) < 2 * query.marker_size)
   }
+}
+
+// The whole world, with room for one marker.
+const world = client.Query { width: 1280, height: 800, byte_limit: 36 }
+
+test "one home in London and 63 in Seattle are drawn in Seattle" {
+  london = Home { id: 1, latitude: 515_000_000, longitude: -1_000_000, price: 900_000, bedrooms: 1 }
+  seattle = List.filled_by(63, i => Home {
+    id: u64(i + 2),
+    latitude: Latitude(476_001_000 + i * 1000),
+    longitude: -1_223_000_000,
+    price: 500_000,
+    bedrooms: 1,
+  })
+
+  tree = Tree.new([london] + seattle)
+  expect ask(world, tree).marks == [:cluster(476_001_000, -1_223_000_000, 64, 500_000, 900_000)]
+
+  both = ask(client.Query { ..world, byte_limit: 57 }, tree)
+  expect both.status == 0
+    and both.marks == [
+      :cluster(476_001_000, -1_223_000_000, 63, 500_000, 500_000),
+      :pin(515_000_000, -1_000_000, 1, 900_000),
+    ]
+}
+
+// Each home is a latitude, a longitude and its bedrooms. Returns the latitude, the longitude and
+// the count of their one cluster. Places are in degrees.
+fn cluster_of(rows: [(Int, Int, Int)], min_bedrooms: u8 = 0) -> (Int, Int, Int) {
+  tree = Tree.new(List.filled_by(rows.size, i => Home {
+    id: u64(i),
+    latitude: Latitude(rows[i].0 * 10_000_000),
+    longitude: Longitude(rows[i].1 * 10_000_000),
+    price: 1,
+    bedrooms: u8(rows[i].2),
+  }))
+
+  [mark] = ask(client.Query { ..world, min_bedrooms }, tree).marks else panic("one marker fits")
+  (Int(mark.place().0) / 10_000_000, Int(mark.place().1) / 10_000_000, mark.count())
+}
+
+test "a home that's filtered out doesn't count toward where a cluster is drawn" {
+  rows = [(0, 2, 3), (0, 10, 3), (0, 9, 3), (0, 1, 2), (0, 0, 2)]
+  expect cluster_of(rows) == (0, 0, 5)
+  expect cluster_of(rows, min_bedrooms: 3) == (0, 9, 3)
+}
+
+test "each home of a tower counts toward where a cluster is drawn" {
+  expect cluster_of([(0, 0, 1), (0, 1, 1), (0, 10, 1), (0, 10, 1), (0, 10, 1)]) == (0, 10, 5)
+}
+
+test "on a tie, a cluster is drawn in the half with the lower latitudes or longitudes" {
+  expect cluster_of([(1, 0, 1), (0, 0, 1)]) == (0, 0, 2)
+  expect cluster_of([(0, 1, 1), (0, 0, 1)]) == (0, 0, 2)
+}
+
+test "2,000 homes in a few towns give the same bytes when their rows are shuffled" {
+  var rng = random.new(1)
+  var homes = List.filled_by(2000, i => {
+    (latitude, longitude) = [(47, -122), (41, -87), (40, -74), (29, -95)][rng.below(4)]
+    reach = if i % 5 == 0 { 2 } else { 10_000_000 }  // Each town has four towers.
+    Home {
+      id: u64(i),
+      latitude: Latitude(latitude * 10_000_000 + rng.below(reach)),
+      longitude: Longitude(longitude * 10_000_000 + rng.below(reach)),
+      price: u32(rng.below(1_000_000)),
+      bedrooms: u8(rng.below(6)),
+    }
+  })
+
+  listed = Tree.new(homes)
+  rng.shuffle(edit homes)
+  shuffled = Tree.new(homes)
+  country = client.Query { ..world, south: 22.0, west: -127.0, north: 51.0, east: -66.0 }
+  view = each(world, country, client.Query { ..country, marker_size: 1 })
+  query = each(view, client.Query { ..view, min_price: 200_000, min_bedrooms: 2 })
+  request = client.Query { ..query, byte_limit: each(36, 1200, 65_535) }.bytes()
+  expect reply_to(request, listed) is some(reply) and reply_to(request, shuffled) == reply
 }
