@@ -224,3 +224,22 @@ test "2,000 homes in a few towns give the same bytes when their rows are shuffle
   request = client.Query { ..query, byte_limit: each(36, 1200, 65_535) }.bytes()
   expect reply_to(request, listed) is some(reply) and reply_to(request, shuffled) == reply
 }
+
+test "at any zoom, the order of the listings never changes a reply" (seed: u32, leaf_size: Level) {
+  region = Region.from_seed(seed)
+  var rng = random.new(seed), homes = region.homes
+
+  // Some homes move in with others, to make towers.
+  for _ in 0..rng.below(homes.size) {
+    (mover, host) = (rng.below(homes.size), homes[rng.below(homes.size)])
+    homes[mover] = Home { ..homes[mover], latitude: host.latitude, longitude: host.longitude }
+  }
+
+  listed = Tree.new(homes, leaf_size.pow(3))
+  rng.shuffle(edit homes)
+  shuffled = Tree.new(homes, leaf_size.pow(3))
+  for byte_limit in [36, 36 + rng.below(1200), 65_535] {
+    request = client.Query { ..region.query, byte_limit: u16(byte_limit) }.bytes()
+    expect reply_to(request, shuffled) == reply_to(request, listed)
+  }
+}

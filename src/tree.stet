@@ -1,5 +1,6 @@
 // The spatial tree. Each group of homes is cut in two across the middle of its longer side. Unlike
 // a cut at the median, that tends to fall between towns and not through them.
+import ./anchor { anchor_among }
 import ./extent { Extent }
 import ./home { Home }
 import ./search { Search }
@@ -21,6 +22,7 @@ pub type Group {
   claim @extent.prices.is_price_range_of(homes_in(@parts))
   claim @extent.is_on_globe()
   claim homes_in(@parts).has(@anchor)
+  claim anchor_in(@parts) == @anchor
   claim match @parts {
     :leaf(homes) => homes.first() == @anchor
     :fork(a, b) => @anchor == a.anchor or @anchor == b.anchor
@@ -30,6 +32,14 @@ spec fn homes_in(parts: Parts) -> [Home] {
   match parts {
     :leaf(homes) => homes
     :fork(a, b) => homes_in(a.parts) + homes_in(b.parts)
+  }
+}
+
+// A fork is already cut, and its first half is the lower one.
+spec fn anchor_in(parts: Parts) -> Home? {
+  match parts {
+    :leaf(homes) => anchor_among(homes)
+    :fork(a, b) => if a.count >= b.count { anchor_in(a.parts) } else { anchor_in(b.parts) }
   }
 }
 

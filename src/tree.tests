@@ -1,4 +1,6 @@
+import ./protocol
 import ./samples { Level, SampleHome, SampleSearch, Step, homes_from }
+import ./towns { Region }
 
 fn list_homes(group: Group) -> List<Home> {
   match group.parts {
@@ -30,6 +32,51 @@ test "the tree selects what a scan would" (
   expect group.count == expected.size and expected.has(group.anchor)
   expect group.extent.prices.low == expected.map(home => Int(home.price)).min()
   expect group.extent.prices.high == expected.map(home => Int(home.price)).max()
+}
+
+// A plain model of where one cluster of the matching homes is drawn. More listings than fit in a
+// leaf are cut by the box around them all, and fewer by the box around those that match.
+fn expected_spot(listings: [Home], search: Search, leaf_size: Size) -> (Int, Int) {
+  homes = listings.filter(home => listings.size > leaf_size or search.matches(home))
+  latitudes = homes.map(home => Int(home.latitude)).sorted()
+  longitudes = homes.map(home => Int(home.longitude)).sorted()
+  (south, north) = (latitudes[0], latitudes[homes.size - 1])
+  (west, east) = (longitudes[0], longitudes[homes.size - 1])
+  if south == north and west == east { return (south, west) }
+
+  lower = homes.filter(home => if east - west >= north - south {
+    home.longitude - west <= east - home.longitude
+  } else {
+    home.latitude - south <= north - home.latitude
+  })
+
+  upper = homes.filter(home => not lower.has(home))
+  has_more_above =
+    upper.count(home => search.matches(home)) > lower.count(home => search.matches(home))
+  expected_spot(if has_more_above { upper } else { lower }, search, leaf_size)
+}
+
+fn expect_drawn_as_modeled(homes: [Home], search: Search, leaf_size: Size) {
+  group = Tree.new(homes, leaf_size).select(search) else return
+  Home { latitude, longitude, .. } = group.anchor
+  expect (Int(latitude), Int(longitude)) == expected_spot(homes, search, leaf_size)
+}
+
+test "with towers and ties, a cluster is drawn in the half with more matching homes" (
+  samples: List<SampleHome>,
+  sample: SampleSearch,
+  leaf_size: Level,
+) {
+  expect_drawn_as_modeled(homes_from(samples), sample.search(), leaf_size * leaf_size)
+}
+
+test "at any zoom, a cluster is drawn in the half with more matching homes" (
+  seed: u32,
+  leaf_size: Level,
+) {
+  region = Region.from_seed(seed)
+  query = (protocol.parse_request(region.query.bytes()) else panic("it's a request")).query()
+  expect_drawn_as_modeled(region.homes, query.search, leaf_size.pow(3))
 }
 
 test "a group is cut across its longer side, so a cluster isn't a thin strip of the map" {
