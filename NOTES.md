@@ -1,7 +1,7 @@
 # Notes
 
 ## Open questions about the spec
-- **Where should a small cluster be drawn?** Once the tree is down to 64 homes, it's at the first of them in the file. So with one home in London, then 63 in Seattle, and room for one marker, all 64 are drawn in London. Finding where they're thickest would slow every filtered request.
+None.
 
 ## Rules that must always hold
 A *marker* is a pin or a cluster.
@@ -11,9 +11,13 @@ A *marker* is a pin or a cluster.
 4. A smaller byte limit never changes the total, and never gives me more markers.
 5. No two markers overlap on my screen.
 6. If there's room in the reply, a home that overlaps no other gets its own pin.
+7. The same listings give the same reply to a request, byte for byte, in whatever order the file has them.
+8. A home that I filtered out is never counted toward the half where a cluster is drawn.
 
 ## Other rules
-- A cluster is drawn at one of its own homes, and not at their average, so it's never in a lake. The home is found by going to the larger half of each of the tree's groups, down to one of 64 listings or fewer, and taking the first in the file.
+- A cluster is drawn at one of its own homes, and not at their average, so it's never in a lake. The spot is found by going to the half that has more matching homes, again and again, until one spot is left. Each home of a tower counts. A tie goes to the half with the lower longitudes or latitudes, whichever the cut divides.
+- A group is cut across the middle of its longer side, in degrees, with longitudes as they're listed. For more than 64 listings, that's a side of the box around them all, and for 64 or fewer, of the box around those that match.
+- A marker keeps its place when an overlapping one is merged into it, even if that has more homes.
 - A higher byte limit keeps every marker's place, and adds more after them.
 - Two markers overlap if they're less than a marker's size apart both across and down, in whole pixels. One that would overlap several is merged into the nearest.
 - Homes that the tree keeps together, and that fit under one marker, are merged as one. So a home's cluster isn't always the one that's nearest to it, and even with status 0 it can be almost two markers' widths away.

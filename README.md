@@ -69,6 +69,8 @@ These are proved of the bytes of a reply, given the bytes of its request, for an
 
 It's also proved that the server sends nothing but those replies, each from one version of the listings, and that handling a request sends one at most, to its sender. A datagram is only taken up if its sender is allowed, which with no `--allow` means just 127.0.0.0/8 and ::1. Listings that have been accepted have no repeated id, and building the tree loses or repeats none of them.
 
+Each marker is proved to be drawn where its group's larger half leads, down to one spot, and only matching homes are counted toward a half. Homes that are merged into it later don't move it.
+
 Where those proofs stop:
 - **Web Mercator's formula is only tested.** The two claims about overlap work out pixels for themselves, but share the server's `northing`, which turns a latitude into a distance up the map. The one about pins also takes it as given that `northing` never falls as the latitude rises. `stet run slow/every_latitude.stet` checks that at every latitude, and the gate checks a sample.
 - **They don't say that a reply is sent.** That a request ends, without a panic and in time, is only tested. Indexes and arithmetic that aren't proved safe are checked at run time, where a failure ends only that request.
@@ -76,6 +78,8 @@ Where those proofs stop:
 The rest is only tested:
 - Reading the CSV's values.
 - Which homes share a cluster: that the most spread-out group opens first, that only overlapping markers are merged, and that full detail leaves no home far from a marker. The search for the nearest marker to merge into is proved, but not the use of its answer.
+- Where a group of more than 64 listings is cut, and that a tie there goes to the lower half. Both are compared with a plain model.
+- That the order of the file's rows never changes a reply.
 - That a higher limit keeps every marker's place, and that status 1 means there really are more markers.
 - That each datagram is handled just once, and as it arrived.
 - That a request is dropped and logged after two seconds, both in a simulation and by freezing the built server, and that an overload leaves no backlog.
@@ -91,4 +95,4 @@ Requests share the cores, so about 100 filtered views of all million homes in a 
 
 In src/, main.stet has the socket and the flags, and answer.stet takes a datagram to its reply. On the way, protocol.stet reads and writes the bytes, tree.stet selects the matching homes, and layout.stet chooses the markers.
 
-The claims that a client relies on are in answer.stet. They're written in the terms of wire.stet and canvas.stet, which restate the protocol and the screen apart from the code, so a change to the protocol goes in both. pins.stet and limits.stet hold just proofs.
+The claims that a client relies on are in answer.stet. They're written in the terms of wire.stet and canvas.stet, which restate the protocol and the screen apart from the code, so a change to the protocol goes in both. anchor.stet restates where a cluster is drawn. pins.stet and limits.stet hold just proofs.

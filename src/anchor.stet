@@ -4,6 +4,7 @@ import ./home { Home }
 
 // Whether `home` is at or below the middle of the longer side of the box around `homes`.
 pub spec fn is_in_lower_half(home: Home, homes: [Home]) -> Bool {
+  opaque
   longitudes = homes.map(each => Int(each.longitude))
   latitudes = homes.map(each => Int(each.latitude))
   (west, east) = (longitudes.min() else 0, longitudes.max() else 0)
@@ -18,6 +19,7 @@ pub spec fn is_in_lower_half(home: Home, homes: [Home]) -> Bool {
 // A home at the spot where a cluster of these homes belongs, or none if there are no homes.
 pub spec fn anchor_among(homes: [Home]) -> Home? {
   decreases homes.size
+  claim if result is some(home) { homes.has(home) } else { homes.is_empty() }
 
   lower = homes.filter(home => is_in_lower_half(home, homes))
   upper = homes.filter(home => not is_in_lower_half(home, homes))

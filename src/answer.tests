@@ -90,7 +90,7 @@ test "in a wide view across the 180th meridian, the more spread-out pair is open
   }))
 
   query = client.Query { west: 90.0, east: 80.0, width: 350, height: 360, byte_limit: 78 }
-  expect ask(query, tree).marks.map(mark => mark.count()) == [2, 1, 1]
+  expect ask(query, tree).marks.map(mark => mark.count()) == [1, 2, 1]
 }
 
 fn wanted_homes(region: Region) -> List<Home> {

@@ -32,6 +32,18 @@ pub spec fn Extent.holds(self, home: Home) -> Bool {
     and @bedrooms.has(home.bedrooms)
 }
 
+// Whether each edge of the map's box is at the outermost of the homes.
+pub spec fn Extent.is_box_around(self, homes: [Home]) -> Bool {
+  opaque
+  (every home in homes {
+    @latitudes.has(home.latitude) and @longitudes.has(home.longitude)
+  })
+    and (any home in homes { home.latitude == @latitudes.low })
+    and (any home in homes { home.latitude == @latitudes.high })
+    and (any home in homes { home.longitude == @longitudes.low })
+    and (any home in homes { home.longitude == @longitudes.high })
+}
+
 pub spec fn Extent.is_on_globe(self) -> Bool {
   -900_000_000 <= @latitudes.low <= @latitudes.high <= 900_000_000
 }
@@ -58,6 +70,7 @@ pub fn Extent.of(homes: [Home]) -> Extent {
   require not homes.is_empty()
   claim every home in homes { result.holds(home) }
   claim result.prices.is_price_range_of(homes) and result.is_on_globe()
+  claim result.is_box_around(homes)
 
   var extent = Extent.at(homes[0])
   for home in homes { extent = extent.union(Extent.at(home)) }

@@ -72,9 +72,9 @@ pub fn lay_out(homes: Frozen<Group>, screen: Screen, max_markers: Size) -> Layou
     pins_lone_homes(result.markers, homes.homes(), screen.canvas())
   }
 
-  var markers: List<Marker> = [Marker { groups: [homes] }]
+  var markers: List<Marker> = [Marker(homes, homes.find_anchor())]
   var grid = Grid(screen.marker_size), queue = Heap<Candidate>()
-  grid.add(screen.pixel_of(homes.anchor))
+  grid.add(screen.pixel_of(markers[0].anchor()))
   offer(edit queue, screen, markers, 0, 0)
 
   while queue.pop(is_more_spread_out) is some(Candidate { marker, slot, .. }) {
@@ -86,9 +86,12 @@ pub fn lay_out(homes: Frozen<Group>, screen: Screen, max_markers: Size) -> Layou
     invariant are_gathered(markers, screen.canvas())
     invariant all_are_queued(markers, queue.items(), screen.canvas())
 
+    prove others_are_queued(markers, queue.items(), screen.canvas(), marker, slot)
     (staying, leaving) =
       markers[marker].groups[slot].open() else panic("a group with a spread isn't at one spot")
-    pixel = screen.pixel_of(leaving.anchor)
+    anchor = leaving.find_anchor()
+    prove leaving.homes().size == leaving.count
+    pixel = screen.pixel_of(anchor)
     in_the_way = grid.find_overlap(pixel)
     if in_the_way is none and markers.size == max_markers {
       proof clear_pixels_are_apart(markers, grid, screen)
@@ -96,18 +99,21 @@ pub fn lay_out(homes: Frozen<Group>, screen: Screen, max_markers: Size) -> Layou
     }
 
     markers[marker].shrink(slot, staying)
+    prove total_count(markers) == homes.count - leaving.count
     prove are_drawn_at(markers, grid.pixels, screen)
     prove are_gathered(markers, screen.canvas())
     offer(edit queue, screen, markers, marker, slot)
     if in_the_way is some(other) {
       prove other < markers.size and screen.draws_at(markers[other].anchor(), grid.pixels[other])
-      prove screen.canvas().overlaps(place_of(markers[other].anchor()), place_of(leaving.anchor))
+      prove screen.canvas().overlaps(place_of(markers[other].anchor()), place_of(leaving.anchor()))
       markers[other].merge(leaving)
+      prove total_count(markers) == homes.count
       prove are_drawn_at(markers, grid.pixels, screen)
       prove are_gathered(markers, screen.canvas())
       offer(edit queue, screen, markers, other, markers[other].groups.size - 1)
     } else {
-      markers.push(Marker { groups: [leaving] })
+      markers.push(Marker(leaving, anchor))
+      prove total_count(markers) == homes.count
       grid.add(pixel)
       offer(edit queue, screen, markers, markers.size - 1, 0)
     }

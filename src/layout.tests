@@ -158,7 +158,7 @@ test "given room, a home that overlaps no other has its own pin" (scene: Scene) 
 
 // One home for each spot that the group has homes at.
 fn spots_in(group: Frozen<Group>) -> List<Home> {
-  (a, b) = group.open() else return [group.anchor]
+  (a, b) = group.open() else return [group.find_anchor()]
   spots_in(a) + spots_in(b)
 }
 
@@ -182,7 +182,7 @@ fn expect_most_spread_out_first(homes: Frozen<Group>, screen: Screen) {
     // A run stops just before it would open the group that gives the next marker.
     groups = lay_out(homes, screen, limit).markers.flat_map(marker => marker.groups)
     next = groups.first_where(
-      group => group.open() is some((_, leaving)) and leaving.anchor == full[limit].anchor()
+      group => group.open() is some((_, leaving)) and leaving.find_anchor() == full[limit].anchor()
     ) else panic("a new marker comes from one of the groups")
     opened = measured_spread(next, screen)
     for group in groups {

@@ -58,13 +58,13 @@ test "a view includes its edges, and may cross the 180th meridian" {
 test "a town is a cluster from afar, and pins from close by" {
   with_server(() => {
     expect ask(Query { south: 0.0 }).marks == [
-      :cluster(476_000_000, -1_223_300_000, 3, 500_000, 990_000),
+      :cluster(476_200_000, -1_223_500_000, 3, 500_000, 990_000),
       :pin(515_000_000, -1_200_000, 4, 1_200_000),
     ]
     expect ask(seattle).marks == [
-      :pin(476_000_000, -1_223_300_000, 1, 500_000),
-      :pin(476_800_000, -1_223_000_000, 3, 990_000),
       :pin(476_200_000, -1_223_500_000, 2, 750_000),
+      :pin(476_800_000, -1_223_000_000, 3, 990_000),
+      :pin(476_000_000, -1_223_300_000, 1, 500_000),
     ]
   })
 }

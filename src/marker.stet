@@ -5,7 +5,16 @@ import ./home { Home }
 import ./tree { Group }
 
 // The first group gives the marker its place, and the others were merged into it.
-pub data Marker { groups: List<Frozen<Group>> } where not groups.is_empty()
+pub type Marker { pub readonly groups: List<Frozen<Group>>, drawn_at: Home }
+  where not groups.is_empty()
+  claim @drawn_at == @groups[0].anchor()
+
+pub fn Marker.new(take group: Frozen<Group>, anchor: Home) -> Marker {
+  proved require anchor == group.anchor()
+  claim result.homes() == (old group).homes() and result.anchor() == anchor
+
+  Marker { groups: [group], drawn_at: anchor }
+}
 
 pub spec fn Marker.homes(self) -> [Home] { @groups.flat_map(group => group.homes()) }
 
@@ -22,7 +31,7 @@ proof fn counts_add_up(groups: [Frozen<Group>]) {
 pub fn Marker.anchor(self) -> Home {
   claim @homes().has(result)
 
-  @groups[0].anchor
+  @drawn_at
 }
 
 pub fn Marker.count(self) -> Int {
@@ -44,6 +53,14 @@ pub fn Marker.prices(self) -> Range {
     prices = prices.union(group.extent.prices)
   }
 
+  prove any group in @groups {
+    any home in group.homes() { home.price == prices.low and @homes().has(home) }
+  }
+
+  prove any group in @groups {
+    any home in group.homes() { home.price == prices.high and @homes().has(home) }
+  }
+
   prices
 }
 
@@ -51,7 +68,7 @@ pub fn Marker.prices(self) -> Range {
 pub spec fn Marker.is_gathered(self, canvas: Canvas) -> Bool {
   opaque
   every group in @groups {
-    canvas.overlaps(place_of(@groups[0].anchor), place_of(group.anchor))
+    canvas.overlaps(place_of(@drawn_at), place_of(group.anchor()))
   }
 }
 
@@ -59,7 +76,7 @@ pub fn Marker.merge(edit self, take group: Frozen<Group>) {
   claim @anchor() == old @anchor() and @homes() == old @homes() + (old group).homes()
   claim every canvas: Canvas {
     if (old self).is_gathered(canvas)
-        and canvas.overlaps(place_of(@anchor()), place_of((old group).anchor)) {
+        and canvas.overlaps(place_of(@anchor()), place_of((old group).anchor())) {
       @is_gathered(canvas)
     }
   }
@@ -70,7 +87,7 @@ pub fn Marker.merge(edit self, take group: Frozen<Group>) {
 // Keeps just a part of the group at `slot`.
 pub fn Marker.shrink(edit self, slot: Size, take part: Frozen<Group>) {
   require slot < @groups.size
-  proved require part.anchor == @groups[slot].anchor
+  proved require part.anchor() == @groups[slot].anchor()
   claim @anchor() == old @anchor()
   claim every canvas: Canvas {
     if (old self).is_gathered(canvas) { @is_gathered(canvas) }

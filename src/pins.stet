@@ -66,7 +66,7 @@ proof fn lone_home_has_pin(marker: Marker, home: Home, homes: [Home], canvas: Ca
     every other in group.homes() { marker.homes().has(other) }
   }
 
-  prove every group in marker.groups { group.homes().has(group.anchor) }
+  prove every group in marker.groups { group.homes().has(group.anchor()) }
 
   // The home is alone in its group, so it's that group's anchor.
   prove every group in marker.groups {
@@ -76,7 +76,7 @@ proof fn lone_home_has_pin(marker: Marker, home: Home, homes: [Home], canvas: Ca
   }
 
   prove any group in marker.groups { group.homes().has(home) }
-  prove any group in marker.groups { group.anchor == home }
+  prove any group in marker.groups { group.anchor() == home }
 
   // That overlaps the marker's anchor, which is therefore the same home.
   prove canvas.overlaps(place_of(home), place_of(marker.anchor())) and homes.has(marker.anchor())
@@ -84,10 +84,10 @@ proof fn lone_home_has_pin(marker: Marker, home: Home, homes: [Home], canvas: Ca
 
   // And so is the anchor of any other group that was merged into the marker.
   prove every group in marker.groups {
-    homes.has(group.anchor) and canvas.overlaps(place_of(home), place_of(group.anchor))
+    homes.has(group.anchor()) and canvas.overlaps(place_of(home), place_of(group.anchor()))
   }
 
-  prove every group in marker.groups { group.anchor == home }
+  prove every group in marker.groups { group.anchor() == home }
 }
 
 proof fn lone_homes_have_pins(markers: [Marker], homes: [Home], canvas: Canvas) {

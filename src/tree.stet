@@ -1,6 +1,6 @@
 // The spatial tree. Each group of homes is cut in two across the middle of its longer side. Unlike
 // a cut at the median, that tends to fall between towns and not through them.
-import ./anchor { anchor_among }
+import ./anchor { anchor_among, is_in_lower_half }
 import ./extent { Extent }
 import ./home { Home }
 import ./search { Search }
@@ -10,23 +10,22 @@ const default_leaf_size = 64
 
 type Parts = leaf(List<Home>) | fork(Frozen<Group>, Frozen<Group>)
 
-// One or more homes. `anchor` is the one that stands for them on the map.
+// One or more homes. Their *anchor* is the one that stands for them on the map.
 pub type Group {
   pub readonly count: Size,
   pub readonly extent: Extent,
-  pub readonly anchor: Home,
+  // Anchors are saved as the tree is built. A filter can make thousands of groups for one request,
+  // of which few are drawn, so theirs are only found when they're needed.
+  saved_anchor: Home?,
   parts: Parts,
 }
   claim @count == homes_in(@parts).size
   claim every home in homes_in(@parts) { @extent.holds(home) }
   claim @extent.prices.is_price_range_of(homes_in(@parts))
   claim @extent.is_on_globe()
-  claim homes_in(@parts).has(@anchor)
-  claim anchor_in(@parts) == @anchor
-  claim match @parts {
-    :leaf(homes) => homes.first() == @anchor
-    :fork(a, b) => @anchor == a.anchor or @anchor == b.anchor
-  }
+  claim if @parts is :leaf(homes) { @extent.is_box_around(homes) }
+  claim anchor_in(@parts) is some(home) and homes_in(@parts).has(home)
+  claim if @saved_anchor is some(home) { anchor_in(@parts) == home }
 
 spec fn homes_in(parts: Parts) -> [Home] {
   match parts {
@@ -37,6 +36,7 @@ spec fn homes_in(parts: Parts) -> [Home] {
 
 // A fork is already cut, and its first half is the lower one.
 spec fn anchor_in(parts: Parts) -> Home? {
+  opaque
   match parts {
     :leaf(homes) => anchor_among(homes)
     :fork(a, b) => if a.count >= b.count { anchor_in(a.parts) } else { anchor_in(b.parts) }
@@ -45,35 +45,66 @@ spec fn anchor_in(parts: Parts) -> Home? {
 
 pub spec fn Group.homes(self) -> [Home] { homes_in(@parts) }
 
+// The type's claims rule out the `else`, but a spec function can't panic.
+pub spec fn Group.anchor(self) -> Home {
+  opaque
+
+  claim @homes().has(result)
+
+  anchor_in(@parts) else @homes()[0]
+}
+
 pub spec fn homes_of(group: Frozen<Group>?) -> [Home] {
   if group is some(found) { found.homes() } else { [] }
 }
 
-fn leaf(take homes: List<Home>) -> Frozen<Group> {
+fn leaf(take homes: List<Home>, saved_anchor: Home? = none) -> Frozen<Group> {
   require not homes.is_empty()
+  proved require if saved_anchor is some(home) { anchor_among(homes) == home }
 
   Frozen.of(Group {
     count: homes.size,
     extent: Extent.of(homes),
-    anchor: homes[0],
+    saved_anchor,
     parts: :leaf(homes),
   })
 }
 
-// The anchor comes from the larger half, so a large cluster is drawn where its homes are thick.
 fn fork(take a: Frozen<Group>, take b: Frozen<Group>) -> Frozen<Group> {
   Frozen.of(Group {
     count: a.count + b.count,
     extent: a.extent.union(b.extent),
-    anchor: if a.count >= b.count { a.anchor } else { b.anchor },
+    saved_anchor: if a.count >= b.count { a.saved_anchor } else { b.saved_anchor },
     parts: :fork(a, b),
   })
 }
 
-// Returns none if the homes are all at one spot, as the apartments in a tower are.
+data Cut { divides_longitudes: Bool, middle: Int }
+
+fn Cut.across(extent: Extent) -> Cut {
+  Extent { latitudes, longitudes, .. } = extent
+  is_wide = longitudes.high - longitudes.low >= latitudes.high - latitudes.low
+  side = if is_wide { longitudes } else { latitudes }
+  Cut { divides_longitudes: is_wide, middle: side.low + (side.high - side.low) / 2 }
+}
+
+fn Cut.is_lower(self, home: Home) -> Bool {
+  coordinate: Int = if @divides_longitudes { home.longitude } else { home.latitude }
+  coordinate <= @middle
+}
+
+proof fn cut_follows_rule(homes: [Home], extent: Extent, cut: Cut) {
+  require extent.is_box_around(homes) and cut == Cut.across(extent)
+  claim every home: Home { cut.is_lower(home) == is_in_lower_half(home, homes) }
+}
+
+// Returns the lower half first, or none if the homes are all at one spot, as a tower's are.
 fn cut_in_two(homes: [Home], extent: Extent) -> (List<Home>, List<Home>)? {
+  proved require extent.is_box_around(homes)
+  claim if result is some((near, far)) { near.size > 0 and far.size > 0 }
   claim if result is some((near, far)) {
-    near.size > 0 and far.size > 0 and (near[0] == homes[0] or far[0] == homes[0])
+    near == homes.filter(home => is_in_lower_half(home, homes))
+      and far == homes.filter(home => not is_in_lower_half(home, homes))
   }
 
   claim if result is some((near, far)) {
@@ -82,23 +113,40 @@ fn cut_in_two(homes: [Home], extent: Extent) -> (List<Home>, List<Home>)? {
     }
   }
 
-  Extent { latitudes, longitudes, .. } = extent
-  is_wide = longitudes.high - longitudes.low >= latitudes.high - latitudes.low
-  side = if is_wide { longitudes } else { latitudes }
-  middle = side.low + (side.high - side.low) / 2
+  cut = Cut.across(extent)
+  proof cut_follows_rule(homes, extent, cut)
   var near = List<Home>(), far = List<Home>()
   for at, home in homes {
     invariant every other: Home {
       near.count_of(other) + far.count_of(other) == homes[..at].count_of(other)
     }
 
-    invariant at == 0 or near.first() == homes[0] or far.first() == homes[0]
+    invariant near == homes[..at].filter(other => is_in_lower_half(other, homes))
+    invariant far == homes[..at].filter(other => not is_in_lower_half(other, homes))
 
-    coordinate: Int = if is_wide { home.longitude } else { home.latitude }
-    if coordinate <= middle { near.push(home) } else { far.push(home) }
+    if cut.is_lower(home) { near.push(home) } else { far.push(home) }
   }
 
   if near.is_empty() or far.is_empty() { none } else { (near, far) }
+}
+
+// This narrows one list in place, which is much quicker than making both halves at each cut.
+fn find_anchor_among(homes: [Home]) -> Home {
+  require not homes.is_empty()
+  claim anchor_among(homes) == result
+
+  var rest = copy homes
+  loop {
+    invariant not rest.is_empty() and anchor_among(rest) == anchor_among(homes)
+
+    extent = Extent.of(rest)
+    cut = Cut.across(extent)
+    proof cut_follows_rule(rest, extent, cut)
+    lower_count = rest.count(home => cut.is_lower(home))
+    if lower_count == rest.size { return rest[0] }
+    keeps_lower = lower_count >= rest.size - lower_count
+    rest.retain(home => cut.is_lower(home) == keeps_lower)
+  }
 }
 
 // allow(may-not-terminate): each cut halves a side of under 2^32 units, so there are 64 at most.
@@ -106,15 +154,31 @@ fn build(take homes: List<Home>, leaf_size: Size) -> Frozen<Group> {
   require not homes.is_empty()
   claim every home: Home { result.homes().count_of(home) == (old homes).count_of(home) }
 
-  if homes.size <= leaf_size { return leaf(homes) }
-  (near, far) = cut_in_two(homes, Extent.of(homes)) else return leaf(homes)
-  fork(build(near, leaf_size), build(far, leaf_size))
+  if homes.size > leaf_size and cut_in_two(homes, Extent.of(homes)) is some((near, far)) {
+    return fork(build(near, leaf_size), build(far, leaf_size))
+  }
+
+  anchor = find_anchor_among(homes)
+  leaf(homes, anchor)
+}
+
+pub fn Group.find_anchor(self) -> Home {
+  claim result == @anchor()
+
+  if @saved_anchor is some(home) { return home }
+  match @parts {
+    :leaf(homes) => find_anchor_among(homes)
+    :fork(a, b) => if a.count >= b.count { a.find_anchor() } else { b.find_anchor() }
+  }
 }
 
 // Splits a group in two, and returns the half that has its anchor first. Returns none if its homes
 // are all at one spot.
 pub fn Group.open(self) -> (Frozen<Group>, Frozen<Group>)? {
-  claim if result is some((a, b)) { a.anchor == @anchor and a.count + b.count == @count }
+  claim if result is some((a, b)) { a.count + b.count == @count }
+
+  // A cluster is never drawn in the half that has fewer of its homes.
+  claim if result is some((a, b)) { a.anchor() == @anchor() and a.count >= b.count }
   claim if result is some((a, b)) {
     every home: Home {
       a.homes().count_of(home) + b.homes().count_of(home) == @homes().count_of(home)
@@ -129,7 +193,7 @@ pub fn Group.open(self) -> (Frozen<Group>, Frozen<Group>)? {
     }
   }
 
-  if a.anchor == @anchor { (a, b) } else { (b, a) }
+  if a.count >= b.count { (a, b) } else { (b, a) }
 }
 
 fn select_from(group: Frozen<Group>, search: Search) -> Frozen<Group>? {

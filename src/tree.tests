@@ -29,7 +29,7 @@ test "the tree selects what a scan would" (
   }
 
   expect list_homes(group.value).sorted_by(home => home.id) == expected
-  expect group.count == expected.size and expected.has(group.anchor)
+  expect group.count == expected.size and expected.has(group.find_anchor())
   expect group.extent.prices.low == expected.map(home => Int(home.price)).min()
   expect group.extent.prices.high == expected.map(home => Int(home.price)).max()
 }
@@ -58,7 +58,7 @@ fn expected_spot(listings: [Home], search: Search, leaf_size: Size) -> (Int, Int
 
 fn expect_drawn_as_modeled(homes: [Home], search: Search, leaf_size: Size) {
   group = Tree.new(homes, leaf_size).select(search) else return
-  Home { latitude, longitude, .. } = group.anchor
+  Home { latitude, longitude, .. } = group.find_anchor()
   expect (Int(latitude), Int(longitude)) == expected_spot(homes, search, leaf_size)
 }
 
