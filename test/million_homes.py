@@ -1,9 +1,11 @@
 #!/usr/bin/env python3
 """Runs the built server on a million homes, and checks its replies against a plain scan."""
+import contextlib
 import math
 import os
 import pathlib
 import random
+import re
 import select
 import signal
 import socket
@@ -150,6 +152,43 @@ def check_no_backlog(client):
     assert ask_for_total(client) == 1_000_001
 
 
+def read_log():
+    return pathlib.Path("server.log").read_text().splitlines()
+
+
+def count_dropped(lines):
+    """Adds up log lines, which all have to be about dropped requests."""
+    pattern = r"dropped (?:a request|([1-9]\d+|[2-9]) requests): too busy to answer in time"
+    matches = [re.fullmatch(pattern, line) for line in lines]
+    assert all(matches), lines
+    return sum(int(match[1] or 1) for match in matches)
+
+
+@contextlib.contextmanager
+def checking_log_rate():
+    """Checks that the log only gains a line a second, about dropped requests."""
+    start, earlier = time.monotonic(), len(read_log())
+    yield
+    lines, seconds = read_log()[earlier:], time.monotonic() - start
+    assert len(lines) <= seconds + 1, f"{len(lines)} lines in {seconds:.1f} s"
+    assert count_dropped(lines) > 0
+
+
+def check_drops_add_up(degrees):
+    """Sends minutes of work and then nothing. Each request is answered or counted in the log."""
+    view, earlier = [edge * DEGREE for edge in degrees], len(read_log())
+    with socket.socket(socket.AF_INET, socket.SOCK_DGRAM) as client:
+        for _ in range(300):
+            client.sendto(request(view, ANY_PRICE, ANY_BEDROOMS, (1, 3000, 1), 65_535), ADDRESS)
+
+        answered, deadline = 0, time.monotonic() + 10
+        while (accounted := answered + count_dropped(read_log()[earlier:])) != 300:
+            assert accounted < 300 and time.monotonic() < deadline, f"{accounted} of 300"
+            if select.select([client], [], [], 0.01)[0]:
+                client.recv(1 << 16)
+                answered += 1
+
+
 def cpu_ticks(process):
     with open(f"/proc/{process.pid}/stat") as file:
         return sum(map(int, file.read().split()[13:15]))
@@ -211,10 +250,13 @@ def main():
             check_view(client, homes, view, (300_000, 900_000), (2, 4), laptop)
         assert check_view(client, homes, country, ANY_PRICE, (1, 5), (65_535, 65_535, 8)) == 3118
         check_timeout(client, server, country)
+        with checking_log_rate():
+            check_drops_add_up(country)
         check_reload(client, server)
-        check_replies_are_fresh(country)
-        check_no_backlog(client)
-        check_recovery_from_flood(client)
+        with checking_log_rate():
+            check_replies_are_fresh(country)
+            check_no_backlog(client)
+            check_recovery_from_flood(client)
 
         server.terminate()
         assert server.wait(10) == 0
