@@ -110,6 +110,9 @@ fn handle_datagram(socket: net.Socket, datagram: Datagram) {
 
 // Returns true if it was canceled, and false if the socket failed.
 fn serve(socket: net.Socket, allowed: [addr.Net]) -> Bool {
+  // Senders choose how many requests there are, so taking one up never writes to the log.
+  claim never uses Log
+
   tasks.workers<Datagram>(
     max_tasks: max_requests_in_progress,
     limits: tasks.request_limits,
