@@ -13,6 +13,7 @@ A *marker* is a pin or a cluster.
 6. If there's room in the reply, a home that overlaps no other gets its own pin.
 7. The same listings give the same reply to a request, byte for byte, in whatever order the file has them.
 8. A home that I filtered out is never counted toward the half where a cluster is drawn.
+9. An overload adds at most one line a second to the log, and the lines add up to the requests that were dropped.
 
 ## Other rules
 - A cluster is drawn at one of its own homes, and not at their average, so it's never in a lake. The spot is found by going to the half that has more matching homes, again and again, until one spot is left. Each home of a tower counts. A tie goes to the half with the lower longitudes or latitudes, whichever the cut divides.
@@ -30,4 +31,5 @@ A *marker* is a pin or a cluster.
 - The CSV has to be UTF-8, and can't repeat a column's name. Its columns may be in any order, and others are ignored. Its coordinates are rounded to seven decimal places.
 - A SIGHUP that arrives while the server is starting makes it read the listings again once it's listening.
 - One reply never mixes the listings from before and after a reload.
-- The server takes up requests as they arrive, up to 4,096 at once. One that isn't finished two seconds later is logged, and gets no reply. Any more wait in the socket's buffer, for about two seconds at most, or are lost if that's full.
+- The server takes up requests as they arrive, up to 4,096 at once. One that isn't finished two seconds later is dropped, and gets no reply. Any more wait in the socket's buffer, for about two seconds at most, or are lost if that's full. The server never sees those that are lost, so the log doesn't count them.
+- Each drop is counted in one line of the log within about a second, as `dropped 1873 requests: too busy to answer in time`, or `dropped a request: …` for just one. Those in the last second before a shutdown may go unlogged.

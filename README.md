@@ -67,7 +67,7 @@ These are proved of the bytes of a reply, given the bytes of its request, for an
 - A reply has status 0 if there's room for another marker. With that status, a home that overlaps no other has its own pin.
 - A request is refused just when the table above says, with that status, and every other is answered. A reply repeats the request's id, and holds as many markers as it says. A datagram that isn't a request gets nothing.
 
-It's also proved that the server sends nothing but those replies, each from one version of the listings, and that handling a request sends one at most, to its sender. A datagram is only taken up if its sender is allowed, which with no `--allow` means just 127.0.0.0/8 and ::1. Listings that have been accepted have no repeated id, and building the tree loses or repeats none of them.
+It's also proved that the server sends nothing but those replies, each from one version of the listings, and that handling a request sends one at most, to its sender. A datagram is only taken up if its sender is allowed, which with no `--allow` means just 127.0.0.0/8 and ::1. The code that handles a request never writes to the log. Listings that have been accepted have no repeated id, and building the tree loses or repeats none of them.
 
 Each marker is proved to be drawn where its group's larger half leads, down to one spot, and only matching homes are counted toward a half. Homes that are merged into it later don't move it.
 
@@ -82,17 +82,18 @@ The rest is only tested:
 - That the order of the file's rows never changes a reply.
 - That a higher limit keeps every marker's place, and that status 1 means there really are more markers.
 - That each datagram is handled just once, and as it arrived.
-- That a request is dropped and logged after two seconds, both in a simulation and by freezing the built server, and that an overload leaves no backlog.
+- That a request is dropped after two seconds, both in a simulation and by freezing the built server, and that an overload leaves no backlog.
+- That drops are logged in a line a second at most, and that the lines add up.
 - The socket, the networks in `--allow`, reloads (even during startup) and shutdown. test/million_homes.py checks the built server against a plain scan of a million homes, and floods it. No test counts the 4,096 requests that it takes up at once.
 
 ## Speed
 
 With a million homes on four cores, it starts in under a second and holds about 60 MB, or 240 MB during a reload. A reply takes about 0.2 ms with no filters, 2 ms for a filtered city of 70,000 homes, and 30 ms for a filtered view of them all. The worst request found, for a map one pixel wide with one-pixel markers, takes a second and 160 MB.
 
-Requests share the cores, so about 100 filtered views of all million homes in a second are an overload, and so are 5 of the worst request. Quick requests then wait too, and any that take two seconds are dropped.
+Requests share the cores, so about 100 filtered views of all million homes in a second are an overload, and so are 5 of the worst request. Quick requests then wait too, and any that take two seconds are dropped. The log says how many, once a second.
 
 ## The code
 
-In src/, main.stet has the socket and the flags, and answer.stet takes a datagram to its reply. On the way, protocol.stet reads and writes the bytes, tree.stet selects the matching homes, and layout.stet chooses the markers.
+In src/, main.stet has the socket and the flags, and answer.stet takes a datagram to its reply. On the way, protocol.stet reads and writes the bytes, tree.stet selects the matching homes, and layout.stet chooses the markers. drops.stet logs the requests that ran out of time.
 
 The claims that a client relies on are in answer.stet. They're written in the terms of wire.stet and canvas.stet, which restate the protocol and the screen apart from the code, so a change to the protocol goes in both. anchor.stet restates where a cluster is drawn. pins.stet and limits.stet hold just proofs.

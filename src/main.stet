@@ -11,6 +11,7 @@ import serving
 import settings
 import tasks
 import ./answer
+import ./drops { Drops }
 import ./listings
 import ./protocol
 import ./senders
@@ -104,21 +105,27 @@ fn handle_datagram(socket: net.Socket, datagram: Datagram) {
     // A reply that can't be sent is like one that's lost on the way: the client asks again.
     some(some(reply)) => _ = Udp.reply(socket, datagram.sender, reply)
     some(none) => {}
-    none => if not tasks.is_canceled() { Log.line("dropped a request: too busy to answer in time") }
+    none => if not tasks.is_canceled() { Drops.add() }
   }
 }
 
 // Returns true if it was canceled, and false if the socket failed.
 fn serve(socket: net.Socket, allowed: [addr.Net]) -> Bool {
   // Senders choose how many requests there are, so taking one up never writes to the log.
-  claim never uses Log
+  claim never uses Log except [drops.log_each_second]
 
-  tasks.workers<Datagram>(
-    max_tasks: max_requests_in_progress,
-    limits: tasks.request_limits,
-    () => next_datagram(socket, allowed),
-    datagram => handle_datagram(socket, datagram),
-  )
+  with Drops = drops.Unlogged() {
+    tasks.cancel_when(
+      () => tasks.workers<Datagram>(
+        max_tasks: max_requests_in_progress,
+        limits: tasks.request_limits,
+        () => next_datagram(socket, allowed),
+        datagram => handle_datagram(socket, datagram),
+      ),
+      drops.log_each_second,
+    )
+  }
+
   tasks.is_canceled()
 }
 

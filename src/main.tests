@@ -201,7 +201,8 @@ test "a request is dropped and logged if it takes two seconds, and the next is a
       udp_connect_to("web", 8090)
       since = checkpoint()
       expect write_bytes("web", Query {}.bytes(), 10s).bytes().is_empty() == is_dropped
-      expect since.was_logged("dropped a request") == is_dropped
+      expect since.log_lines()
+        == if is_dropped { ["dropped a request: too busy to answer in time"] } else { [] }
       expect ask(Query {}).total == 0
     },
   )

@@ -262,8 +262,7 @@ def main():
         assert server.wait(10) == 0
     finally:
         server.kill()
-        log = pathlib.Path("server.log").read_text().splitlines()
-        print(*dict.fromkeys(log), sep="\n")  # A flood repeats one line many times.
+        print(*read_log(), sep="\n")
 
 
 main()
