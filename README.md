@@ -83,8 +83,9 @@ The rest is only tested:
 - That a higher limit keeps every marker's place, and that status 1 means there really are more markers.
 - That each datagram is handled just once, and as it arrived.
 - That a request is dropped after two seconds, both in a simulation and by freezing the built server, and that an overload leaves no backlog.
+- That it takes up 4,096 requests at once and no more, which bounds its memory in a flood.
 - That drops are logged in a line a second at most, and that the lines add up.
-- The socket, the networks in `--allow`, reloads (even during startup) and shutdown. test/million_homes.py checks the built server against a plain scan of a million homes, and floods it. No test counts the 4,096 requests that it takes up at once.
+- The socket, the networks in `--allow`, reloads (even during startup) and shutdown. test/million_homes.py checks the built server against a plain scan of a million homes, and floods it.
 
 ## Speed
 

@@ -207,3 +207,41 @@ test "a request is dropped and logged if it takes two seconds, and the next is a
     },
   )
 }
+
+// No reply can be sent, so a request that's taken up stays in progress.
+type StuckReplies {}
+
+StuckReplies is Udp {
+  fn reply(self, _socket: net.Socket, _to: net.Peer, _bytes: [u8]) -> Udp.reply {
+    _ = tasks.sleep(forever)
+    :timed_out
+  }
+
+  forward listen, connect, connect_public, write, write_all, send, send_public
+  forward receive, receive_now, reply_all, close
+}
+
+fn serve_without_replying() -> u8 {
+  socket = net.listen_udp("127.0.0.1", 8090) catch _ { return 1 }
+  with Listings = Loaded { current: Tree.new([]) }, Udp = StuckReplies {} {
+    if serve(socket, []) { 0 } else { 1 }
+  }
+}
+
+test "of 5,000 requests that can't finish, 4,096 are taken up until the first one ends" {
+  scenarios.run(serve_without_replying, () => {
+    udp_connect_to("web", 8090)
+
+    // They come in batches, since a simulated socket's buffer holds only 256.
+    for _ in 0..50 {
+      _ = tasks.map_index(100, _ => write_bytes("web", Query {}.bytes(), 1ms))
+    }
+
+    scenarios.wait(1s)
+    expect Listings.tree.calls.size == 4096
+
+    // Sending gives up after ten seconds, and those in the buffer get their turn.
+    scenarios.wait(10s)
+    expect Listings.tree.calls.size > 4096
+  })
+}
