@@ -67,9 +67,9 @@ These are proved of the bytes of a reply, given the bytes of its request, for an
 - A reply has status 0 if there's room for another marker. With that status, a home that overlaps no other has its own pin.
 - A request is refused just when the table above says, with that status, and every other is answered. A reply repeats the request's id, and holds as many markers as it says. A datagram that isn't a request gets nothing.
 
-It's also proved that the server sends nothing but those replies, each from one version of the listings, and that handling a request sends one at most, to its sender. A datagram is only taken up if its sender is allowed, which with no `--allow` means just 127.0.0.0/8 and ::1. The code that handles a request never writes to the log. Listings that have been accepted have no repeated id, and building the tree loses or repeats none of them.
+It's also proved that the server sends nothing but those replies, each from one version of the listings, and that handling a request sends one at most, to its sender. A datagram is only taken up if its sender is allowed, which with no `--allow` means just 127.0.0.0/8 and ::1. Handling a request never writes to the log, unless it panics. Listings that have been accepted have no repeated id, and building the tree loses or repeats none of them.
 
-Each marker is proved to be drawn where its group's larger half leads, down to one spot, and only matching homes are counted toward a half. Homes that are merged into it later don't move it.
+A marker is proved to be at the spot that's reached by going to the larger half of its group, again and again, with only matching homes counted. Homes that were merged into it from other groups don't move it.
 
 Where those proofs stop:
 - **Web Mercator's formula is only tested.** The two claims about overlap work out pixels for themselves, but share the server's `northing`, which turns a latitude into a distance up the map. The one about pins also takes it as given that `northing` never falls as the latitude rises. `stet run slow/every_latitude.stet` checks that at every latitude, and the gate checks a sample.

@@ -107,13 +107,9 @@ pub fn lay_out(homes: Frozen<Group>, screen: Screen, max_markers: Size) -> Layou
       prove other < markers.size and screen.draws_at(markers[other].anchor(), grid.pixels[other])
       prove screen.canvas().overlaps(place_of(markers[other].anchor()), place_of(leaving.anchor()))
       markers[other].merge(leaving)
-      prove total_count(markers) == homes.count
-      prove are_drawn_at(markers, grid.pixels, screen)
-      prove are_gathered(markers, screen.canvas())
       offer(edit queue, screen, markers, other, markers[other].groups.size - 1)
     } else {
       markers.push(Marker(leaving, anchor))
-      prove total_count(markers) == homes.count
       grid.add(pixel)
       offer(edit queue, screen, markers, markers.size - 1, 0)
     }

@@ -46,6 +46,7 @@ pub fn Marker.prices(self) -> Range {
 
   var prices = @groups[0].extent.prices
   for at, group in @groups {
+    // The range covers each group so far, and each of its ends comes from a group.
     invariant every earlier in @groups[..at] { prices.covers(earlier.extent.prices) }
     invariant any cheapest in @groups { cheapest.extent.prices.low == prices.low }
     invariant any dearest in @groups { dearest.extent.prices.high == prices.high }

@@ -117,10 +117,6 @@ fn cut_in_two(homes: [Home], extent: Extent) -> (List<Home>, List<Home>)? {
   proof cut_follows_rule(homes, extent, cut)
   var near = List<Home>(), far = List<Home>()
   for at, home in homes {
-    invariant every other: Home {
-      near.count_of(other) + far.count_of(other) == homes[..at].count_of(other)
-    }
-
     invariant near == homes[..at].filter(other => is_in_lower_half(other, homes))
     invariant far == homes[..at].filter(other => not is_in_lower_half(other, homes))
 
