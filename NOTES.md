@@ -7,13 +7,16 @@ None.
 A *marker* is a pin or a cluster.
 1. Every home in view that passes my filters is counted in exactly one marker, and no other home is counted.
 2. A cluster's price range runs from its cheapest home to its dearest. A home that I filtered out never stretches it.
-3. A reply is one datagram, and is never larger than the byte limit that I sent.
-4. A smaller byte limit never changes the total, and never gives me more markers.
+3. A map is one datagram, and is never larger than the byte limit that I sent.
+4. A smaller byte limit never changes a map's total, and never gives me more markers.
 5. No two markers overlap on my screen.
 6. If there's room in the reply, a home that overlaps no other gets its own pin.
 7. The same listings give the same reply to a request, byte for byte, in whatever order the file has them.
 8. A home that I filtered out is never counted toward the half where a cluster is drawn.
 9. An overload adds at most one line a second to the log, and the lines add up to the requests that were dropped.
+10. A marker's pages, read in turn, list each home that's counted in it exactly once, in order, and no other.
+11. A page is one datagram, and is never larger than its own byte limit.
+12. A map of a marker's box, with the same filters, includes every home of the marker.
 
 ## Other rules
 - A cluster is drawn at one of its own homes, and not at their average, so it's never in a lake. The spot is found by going to the half that has more matching homes, again and again, until one spot is left. Each home of a tower counts. A tie goes to the half with the lower longitudes or latitudes, whichever the cut divides.
@@ -27,6 +30,8 @@ A *marker* is a pin or a cluster.
 - The map is Web Mercator with north up, and markers are squares of one size. A screen of any shape is answered, however stretched.
 - A view whose west equals its east has no width, and nor does 180 to -180. For a full turn from 90°, send an east of 89.9999999°.
 - Longitudes 180 and -180 are one meridian, so a view that ends at either has the homes listed at both. A marker gives its home's longitude as it's listed. A view of the whole world draws 180 at its right edge, and -180 at its left.
+- A marker's box follows my view, and isn't the shortest way around the globe. In a view of the whole world, homes at 179 and -179 have a box from -179 to 179. In any other view, a box can begin at 180 or end at -180.
+- A marker is known only by its 21 bytes. If a reload changes its homes and leaves those the same, its pages go on with the new homes, after the price and id that I send.
 - A price is a whole number up to 4,294,967,295, in one currency. Bedrooms are a whole number up to 255. Every home needs both.
 - The CSV has to be UTF-8, and can't repeat a column's name. Its columns may be in any order, and others are ignored. Its coordinates are rounded to seven decimal places.
 - A SIGHUP that arrives while the server is starting makes it read the listings again once it's listening.
