@@ -135,6 +135,16 @@ test "markers count the matching homes, show only their prices, and don't overla
   }
 }
 
+test "the markers' leaves hold each matching home once, even those that were merged" (
+  scene: Scene,
+  limit: SmallLimit,
+) {
+  markers = scene.layout(limit)?.markers else []
+  shares = markers.map(marker => marker.leaves().flat_map(leaf => copy leaf))
+  expect shares.map(share => share.size) == markers.map(marker => marker.count())
+  expect shares.flat_map(share => share).sorted_by(home => home.id) == scene.matching()
+}
+
 test "a smaller limit gives the first of the same markers, and says if there are more" (
   scene: Scene,
   limit: SmallLimit,

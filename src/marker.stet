@@ -41,6 +41,14 @@ pub fn Marker.count(self) -> Int {
   @groups.sum(group => group.count)
 }
 
+// The marker's homes, borrowed from the tree's leaves, since a copy of a million is slow to make.
+pub fn Marker.leaves(self) -> List<[Home]> {
+  var leaves = List<[Home]>()
+  for group in @groups { group.add_leaves_to(edit leaves) }
+
+  leaves
+}
+
 pub fn Marker.prices(self) -> Range {
   claim result.is_price_range_of(@homes())
 

@@ -192,6 +192,19 @@ pub fn Group.open(self) -> (Frozen<Group>, Frozen<Group>)? {
   if a.count >= b.count { (a, b) } else { (b, a) }
 }
 
+// Adds the homes of each of the group's leaves, without copying them.
+pub fn Group.add_leaves_to(self, edit leaves: List<[Home]>) {
+  from self
+
+  match @parts {
+    :leaf(homes) => leaves.push(homes)
+    :fork(a, b) => {
+      a.add_leaves_to(edit leaves)
+      b.add_leaves_to(edit leaves)
+    }
+  }
+}
+
 fn select_from(group: Frozen<Group>, search: Search) -> Frozen<Group>? {
   claim homes_of(result) == group.homes().filter(home => search.matches(home))
 
