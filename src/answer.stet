@@ -1,9 +1,11 @@
 // Turns one datagram into its reply. Nothing here waits or uses a port.
+import ./bounds { Bounds }
 import ./canvas { Canvas, northing_never_falls }
 import ./home { Home }
 import ./layout { Layout, are_apart, fewer_markers_fit, lay_out, pins_lone_homes }
 import ./marker { Marker, times_counted, total_count }
-import ./protocol { Query }
+import ./page { pick_page }
+import ./protocol { PageRequest, Query, Refusal }
 import ./screen { Screen }
 import ./tree { Tree }
 import ./wire {
@@ -37,6 +39,21 @@ fn summarize(tree: Tree, query: Query) -> Layout {
 
 // Returns none if the datagram isn't a request, or if its byte limit can't even hold a refusal.
 pub fn reply_to(datagram: [u8], tree: Tree) -> List<u8>? {
+  // So the claims on those two cover every reply.
+  claim if datagram.starts_with("LST?") {
+    result == page_reply(datagram, tree)
+  } else {
+    result == map_reply(datagram, tree)
+  }
+
+  if datagram.starts_with(protocol.page_request_tag) {
+    page_reply(datagram, tree)
+  } else {
+    map_reply(datagram, tree)
+  }
+}
+
+fn map_reply(datagram: [u8], tree: Tree) -> List<u8>? {
   // A reply fits the limit that the request ends with, and one datagram.
   claim if result is some(reply) {
     datagram.be16(40) is some(byte_limit) and reply.size <= byte_limit and reply.size <= 65_507
@@ -97,6 +114,25 @@ pub fn reply_to(datagram: [u8], tree: Tree) -> List<u8>? {
   proof pins_in_bytes(reply, layout.markers, wanted, query.screen, asked_in(datagram).canvas())
   prove sharing.explains(reply, asked_in(datagram), tree.homes())
   reply
+}
+
+fn page_reply(datagram: [u8], tree: Tree) -> List<u8>? {
+  request = try protocol.parse_page_request(datagram)
+  open_marker(request, tree) catch refusal {
+    reply = protocol.encode_page_refusal(request.map.id, refusal)
+    return if reply.size <= request.byte_limit { reply } else { none }
+  }
+}
+
+// The map is laid out again for each page, so nothing is kept between requests.
+fn open_marker(request: PageRequest, tree: Tree) -> List<u8> fails Refusal {
+  query = request.map.query()
+  paging = request.paging()
+  layout = summarize(tree, query)
+  marker = layout.markers.first_where(each => request.names(each)) else fail :no_such_marker
+  leaves = marker.leaves()
+  bounds = Bounds.around(leaves, query.search.view)
+  protocol.encode_page(request.map.id, pick_page(leaves, paging), bounds)
 }
 
 // Of two requests that differ only in their byte limits, the one with the smaller limit gets the

@@ -114,3 +114,69 @@ pub fn decode(reply: [u8]) -> Summary {
 }
 
 pub fn refusal(status: u8) -> List<u8> { ['M', 'A', 'P', '!', 0, 0, 0, 7, status] }
+
+fn Mark.bytes(self) -> List<u8> {
+  var bytes: List<u8> = [if self is :pin(_, _, _, _) { 0 } else { 1 }]
+  for coordinate in [@place().0, @place().1] { bytes.put_be32(u32.wrap(coordinate)) }
+
+  match self {
+    :pin(_, _, id, price) => {
+      bytes.put_be64(id)
+      bytes.put_be32(price)
+    }
+    :cluster(_, _, count, low, high) => for number in [count, low, high] { bytes.put_be32(number) }
+  }
+
+  bytes
+}
+
+// By default, this asks for the first page of the marker's homes, cheapest first.
+pub data Opening {
+  map: Query,
+  mark: Mark,
+  order: u8 = 0,
+  start: u8 = 0,
+  price: u32 = 0,
+  id: u64 = 0,
+  byte_limit: u16 = 1200,
+}
+
+pub fn Opening.after(self, price: u32, id: u64) -> Opening {
+  Opening { ..self, start: 1, price, id }
+}
+
+pub fn Opening.bytes(self) -> List<u8> {
+  var bytes = concat(["LST?", @map.bytes()[4..], @mark.bytes()])
+  bytes.extend([@order, @start])
+  bytes.put_be32(@price)
+  bytes.put_be64(@id)
+  bytes.put_be16(@byte_limit)
+  bytes
+}
+
+pub data Listing { place: Place, id: u64, price: u32, bedrooms: u8 }
+
+// The box is its south, west, north and east, in degrees.
+pub data Page { id: u32, status: u8, before: u32, box: (F64, F64, F64, F64), homes: List<Listing> }
+
+pub fn Page.ids(self) -> List<u64> { @homes.map(home => home.id) }
+
+fn read_degrees(edit fields: cursor.Cursor) -> F64 { F64(i32.wrap(fields.be32())) / 1e7 }
+
+pub fn decode_page(reply: [u8]) -> Page {
+  var fields = cursor.new(reply)
+  expect fields.bytes(4) == "LST!"
+  (id, status, before, count) = (fields.be32(), fields.u8(), fields.be32(), fields.be16())
+  (south, west) = (read_degrees(edit fields), read_degrees(edit fields))
+  (north, east) = (read_degrees(edit fields), read_degrees(edit fields))
+  var homes = List<Listing>()
+  for _ in 0..Int(count) {
+    place = (i32.wrap(fields.be32()), i32.wrap(fields.be32()))
+    homes.push(Listing { place, id: fields.be64(), price: fields.be32(), bedrooms: fields.u8() })
+  }
+
+  expect fields.is_at_end()
+  Page { id, status, before, box: (south, west, north, east), homes }
+}
+
+pub fn page_refusal(status: u8) -> List<u8> { ['L', 'S', 'T', '!', 0, 0, 0, 7, status] }

@@ -1,7 +1,7 @@
 // map-server --listen HOST:PORT --listings FILE [--allow NETWORK]...
 //
-// A UDP server that summarizes the homes in a map view, in one datagram. SIGHUP makes it read
-// the listings again.
+// A UDP server that summarizes the homes in a map view, in one datagram, and lists those of any
+// marker a page at a time. SIGHUP makes it read the listings again.
 import addr
 import cli
 import cores
@@ -68,8 +68,9 @@ fn next_datagram(socket: net.Socket, allowed: [addr.Net]) -> tasks.Next<Datagram
       and any Udp.receive returned :ok(_, sender) { sender == datagram.sender }
   }
 
+  // A page's request is the longer kind.
   var bytes = List<u8>()
-  match Udp.receive(socket, edit bytes, protocol.request_size) {
+  match Udp.receive(socket, edit bytes, protocol.page_request_size) {
     :ok(_, sender) => {
       endpoint = sender.endpoint() else return :not_yet
       if senders.is_allowed(endpoint.address, allowed) {

@@ -4,7 +4,9 @@ import tasks
 import server/scenarios {
   checkpoint, reload_config, run_command, send_sigterm, udp_connect_to, write_bytes,
 }
-import ./client { Query, Summary, decode, refusal }
+import ./client {
+  Listing, Opening, Page, Query, Summary, decode, decode_page, page_refusal, refusal,
+}
 
 with scenarios
 
@@ -23,10 +25,12 @@ const seattle = Query { south: 47.5, west: -122.5, north: 47.7, east: -122.2 }
 
 fn with_server(scenario: fn()) { with_flags([], scenario) }
 
-fn with_flags(flags: [Str], scenario: fn()) {
+fn with_flags(flags: [Str], scenario: fn()) { with_listings(listings_file, flags, scenario) }
+
+fn with_listings(listings: Str, flags: [Str], scenario: fn()) {
   var settings: List<Str> = ["--listen", "127.0.0.1:8090", "--listings", "homes.csv"]
   settings.extend(flags)
-  scenarios.run(main, settings: settings, files: [("homes.csv", listings_file)], () => {
+  scenarios.run(main, settings: settings, files: [("homes.csv", listings)], () => {
     udp_connect_to("web", 8090)
     scenario()
   })
@@ -156,6 +160,127 @@ test "a request during a reload sees all of the old listings or all of the new" 
     )
     expect summary.total == 6 or summary.total == 1
     expect ask(Query {}).total == 1
+  })
+}
+
+// A tower of four in Seattle, a house near it, and one in London.
+const tower_file = """
+  id,latitude,longitude,price,bedrooms
+  7,47.6,-122.3,500000,2
+  3,47.6,-122.3,500000,1
+  9,47.6,-122.3,400000,0
+  5,47.6,-122.3,900000,3
+  2,47.7,-122.4,650000,3
+  1,51.5,-0.1,800000,4
+  """
+
+const world = Query { width: 1280, height: 800 }
+const seattle_box = (47.6, -122.4, 47.7, -122.3)
+
+fn with_tower(scenario: fn()) { with_listings(tower_file, [], scenario) }
+
+fn first_marker_of(map: Query) -> Opening { Opening { map, mark: ask(map).marks[0] } }
+
+fn open(opening: Opening) -> Page { decode_page(send(opening.bytes())) }
+
+test "opening a cluster or a pin lists its homes, and gives their box" {
+  with_tower(() => {
+    marks = ask(world).marks
+    expect marks.map(mark => mark.count()) == [5, 1]
+
+    cluster = Opening { map: world, mark: marks[0] }
+    page = open(cluster)
+    expect send(cluster.bytes()).size == 136 and page.status == 0 and page.before == 0
+    expect page.box == seattle_box and page.ids() == [9, 3, 7, 2, 5]
+    expect open(Opening { ..cluster, order: 1 }).ids() == [5, 2, 3, 7, 9]
+    expect open(Opening { ..cluster, price: 500_000, id: 3 }) == page  // It's still the first.
+
+    expect open(Opening { map: world, mark: marks[1] }) == Page {
+      id: 7,
+      status: 0,
+      before: 0,
+      box: (51.5, -0.1, 51.5, -0.1),
+      homes: [Listing { place: (515_000_000, -1_000_000), id: 1, price: 800_000, bedrooms: 4 }],
+    }
+  })
+}
+
+fn expect_seattle_page(opening: Opening, ids: [u64], status: u8, before: u32) {
+  page = open(opening)
+  expect page.ids() == ids and page.status == status and page.before == before
+  expect page.box == seattle_box
+}
+
+test "a page goes on after a price and an id, which needn't be a listing's" {
+  with_tower(() => {
+    pairs = Opening { ..first_marker_of(world), byte_limit: 73 }
+    expect_seattle_page(pairs, [9, 3], status: 1, before: 0)
+    expect_seattle_page(pairs.after(500_000, 3), [7, 2], status: 1, before: 2)
+    expect_seattle_page(pairs.after(500_000, 4), [7, 2], status: 1, before: 2)
+    expect_seattle_page(pairs.after(650_000, 2), [5], status: 0, before: 4)
+    expect_seattle_page(pairs.after(900_000, 5), [], status: 0, before: 5)
+    expect send(pairs.after(900_000, 5).bytes()).size == 31
+
+    dearest_first = Opening { ..pairs, order: 1 }
+    expect_seattle_page(dearest_first.after(500_000, 3), [7, 9], status: 0, before: 3)
+  })
+}
+
+test "the map's byte limit decides which markers there are to open" {
+  with_tower(() => {
+    all = first_marker_of(Query { ..world, byte_limit: 36 })
+    expect all.mark.count() == 6 and send(all.bytes()).size == 157
+    expect open(all).ids() == [9, 3, 7, 2, 1, 5] and open(all).box == (47.6, -122.4, 51.5, -0.1)
+    expect send(Opening { ..first_marker_of(world), map: all.map }.bytes()) == page_refusal(7)
+  })
+}
+
+test "a home that's filtered out isn't listed, and doesn't stretch the box" {
+  with_tower(() => {
+    map = Query { ..world, min_bedrooms: 1, max_bedrooms: 2 }
+    expect ask(map).marks.map(mark => mark.count()) == [2]
+    page = open(first_marker_of(map))
+    expect page.ids() == [3, 7] and page.box == (47.6, -122.3, 47.6, -122.3)
+  })
+}
+
+test "a request for a page that makes no sense is refused, with the lowest status that applies" {
+  with_tower(() => {
+    good = first_marker_of(world)
+    expect open(Opening { ..good, byte_limit: 52 }).ids() == [9]
+    expect good.mark == :cluster(476_000_000, -1_223_000_000, 5, 400_000, 900_000)
+
+    // Each fault is added to those before it.
+    var bad = Opening { ..good, mark: :cluster(476_000_000, -1_223_000_000, 5, 400_000, 900_001) }
+    expect send(bad.bytes()) == page_refusal(7)
+    expect send(Opening { ..bad, start: 2 }.bytes()) == page_refusal(6)
+    bad.order = 2
+    expect send(bad.bytes()) == page_refusal(6)
+    expect send(Opening { ..bad, map: Query { ..world, byte_limit: 8 } }.bytes()) == page_refusal(5)
+    expect send(Opening { ..bad, byte_limit: 51 }.bytes()) == page_refusal(5)
+    bad.byte_limit = 9
+    expect send(bad.bytes()) == page_refusal(5)
+    bad.map.width = 0
+    expect send(bad.bytes()) == page_refusal(4)
+    bad.map = Query { ..bad.map, min_price: 2, max_price: 1 }
+    expect send(bad.bytes()) == page_refusal(3)
+    bad.map = Query { ..bad.map, south: 1.0, north: 0.0 }
+    expect send(bad.bytes()) == page_refusal(2)
+    bad.byte_limit = 8
+    expect send(bad.bytes()).is_empty()
+  })
+}
+
+test "a request with the other kind's size, or a page limit under 9, gets no reply" {
+  with_tower(() => {
+    opening = first_marker_of(world)
+    request = opening.bytes()
+    expect send(request[..42]).is_empty() and send(request[..78]).is_empty()
+    expect send(concat([request, "x"])).is_empty()
+    expect send(concat(["MAP?", request[4..]])).is_empty()
+    expect send(concat(["LST!", request[4..]])).is_empty()
+    expect send(Opening { ..opening, byte_limit: 8 }.bytes()).is_empty()
+    expect open(opening).homes.size == 5
   })
 }
 

@@ -1,9 +1,11 @@
 // The bytes of requests and replies. README.md has their layout.
 import cursor
+import ./bounds { Bounds }
 import ./extent { Range }
 import ./home { Home, Latitude, Longitude }
 import ./layout { Layout }
 import ./marker { Marker, total_count }
+import ./page { Key, Order, Page, Paging }
 import ./screen { Length, Screen }
 import ./search { Search, View }
 import ./wire { Asked, describes, is_at, record_in }
@@ -11,15 +13,20 @@ import ./wire { Asked, describes, is_at, record_in }
 // The tags differ so that a server never answers a reply, and two can't keep each other busy.
 const request_tag = "MAP?"
 const reply_tag = "MAP!"
+pub const page_request_tag = "LST?"
+const page_reply_tag = "LST!"
 
-pub const request_size = 42
+const request_size = 42
+pub const page_request_size = 79
 const header_size = 15
+const page_header_size = 31
+const home_bytes = 21
 const marker_bytes = 21           // A pin and a cluster are the same size.
 const max_datagram_size = 65_507  // the most that UDP carries over IPv4
 
 // A reply's status is one of these two, or a Refusal's.
 const status_complete: u8 = 0
-const status_has_more_detail: u8 = 1
+const status_has_more: u8 = 1
 
 const kind_pin: u8 = 0
 const kind_cluster: u8 = 1
@@ -29,6 +36,8 @@ pub table Refusal | status: u8 {
   bad_filter      | 3
   bad_screen      | 4
   limit_too_small | 5
+  bad_paging      | 6
+  no_such_marker  | 7
 }
 
 // A request whose fields haven't been checked yet.
@@ -140,16 +149,70 @@ fn Request.screen(self, view: View) -> Screen? {
   Screen(view, try Length.of(@width), try Length.of(@height), try Length.of(@marker_size))
 }
 
-fn begin_reply(id: u32, status: u8) -> List<u8> {
-  claim result.size == 9 and wire.is_reply(result, id, status)
+// A request for a page of one marker's homes, whose fields haven't been checked yet.
+pub data PageRequest {
+  map: Request,  // Its id is this request's.
+  marker: List<u8>,
+  order: u8,
+  start: u8,
+  after: Key,
+  byte_limit: u16,
+}
 
-  var bytes = copy reply_tag.bytes
+// Returns none if the datagram isn't a request for a page.
+pub fn parse_page_request(datagram: [u8]) -> PageRequest? {
+  if datagram.size != page_request_size { return none }
+  var fields = cursor.new(try datagram.strip_prefix(page_request_tag))
+  read_page_request(edit fields) catch _ { panic("a request's size covers its fields") }
+}
+
+fn read_page_request(edit fields: cursor.Cursor) -> PageRequest {
+  PageRequest {
+    map: read_request(edit fields),
+    marker: fields.bytes(marker_bytes),
+    order: fields.u8(),
+    start: fields.u8(),
+    after: Key { price: fields.be32(), id: fields.be64() },
+    byte_limit: fields.be16(),
+  }
+}
+
+// The map's refusals have lower statuses, so ask for its query first.
+pub fn PageRequest.paging(self) -> Paging fails Refusal {
+  if @byte_limit < page_header_size + home_bytes { fail :limit_too_small }
+  order: Order = match @order {
+    0 => :cheapest_first
+    1 => :dearest_first
+    else => fail :bad_paging
+  }
+
+  after: Key? = match @start {
+    0 => none
+    1 => @after
+    else => fail :bad_paging
+  }
+
+  Paging {
+    order,
+    after,
+    max_homes: (min(Int(@byte_limit), max_datagram_size) - page_header_size) / home_bytes,
+  }
+}
+
+pub fn PageRequest.names(self, marker: Marker) -> Bool { encode_marker(marker) == @marker }
+
+fn begin_reply(tag: [u8], id: u32, status: u8) -> List<u8> {
+  var bytes = copy tag
   bytes.put_be32(id)
   bytes.push(status)
   bytes
 }
 
-pub fn encode_refusal(id: u32, refusal: Refusal) -> List<u8> { begin_reply(id, refusal.status) }
+pub fn encode_refusal(id: u32, refusal: Refusal) -> List<u8> {
+  claim result.size == 9 and wire.is_reply(result, id, refusal.status)
+
+  begin_reply(reply_tag, id, refusal.status)
+}
 
 fn encode_marker(marker: Marker) -> List<u8> {
   claim result.size == marker_bytes and describes(result, marker.homes())
@@ -182,8 +245,8 @@ pub fn encode_layout(id: u32, layout: Layout) -> List<u8> {
     describes(record_in(result, i), marker.homes()) and is_at(record_in(result, i), marker.anchor())
   }
 
-  var bytes =
-    begin_reply(id, if layout.has_more_detail { status_has_more_detail } else { status_complete })
+  status = if layout.has_more_detail { status_has_more } else { status_complete }
+  var bytes = begin_reply(reply_tag, id, status)
   bytes.put_be32(u32(layout.markers.sum(marker => marker.count())))
   bytes.put_be16(u16(layout.markers.size))
   spec header = bytes
@@ -196,6 +259,34 @@ pub fn encode_layout(id: u32, layout: Layout) -> List<u8> {
 
     bytes.append(encode_marker(marker))
   }
+
+  bytes
+}
+
+pub fn encode_page_refusal(id: u32, refusal: Refusal) -> List<u8> {
+  begin_reply(page_reply_tag, id, refusal.status)
+}
+
+fn encode_home(home: Home) -> List<u8> {
+  var bytes = List<u8>()
+  bytes.put_be32(u32.wrap(home.latitude))
+  bytes.put_be32(u32.wrap(home.longitude))
+  bytes.put_be64(home.id)
+  bytes.put_be32(home.price)
+  bytes.push(home.bedrooms)
+  bytes
+}
+
+pub fn encode_page(id: u32, page: Page, bounds: Bounds) -> List<u8> {
+  status = if page.has_more { status_has_more } else { status_complete }
+  var bytes = begin_reply(page_reply_tag, id, status)
+  bytes.put_be32(u32(page.skipped))
+  bytes.put_be16(u16(page.homes.size))
+  bytes.put_be32(u32.wrap(bounds.south))
+  bytes.put_be32(u32.wrap(bounds.west))
+  bytes.put_be32(u32.wrap(bounds.north))
+  bytes.put_be32(u32.wrap(bounds.east))
+  for home in page.homes { bytes.append(encode_home(home)) }
 
   bytes
 }
