@@ -130,9 +130,8 @@ fn open_marker(request: PageRequest, tree: Tree) -> List<u8> fails Refusal {
   paging = request.paging()
   layout = summarize(tree, query)
   marker = layout.markers.first_where(each => request.names(each)) else fail :no_such_marker
-  leaves = marker.leaves()
-  bounds = Bounds.around(leaves, query.search.view)
-  protocol.encode_page(request.map.id, pick_page(leaves, paging), bounds)
+  bounds = Bounds.around(marker.groups, query.search.view)
+  protocol.encode_page(request.map.id, pick_page(marker.leaves(), paging), bounds)
 }
 
 // Of two requests that differ only in their byte limits, the one with the smaller limit gets the

@@ -1,7 +1,15 @@
+import ./home { Home }
 import ./samples { SampleHome, SampleSearch, homes_from }
 import ./search { Search }
+import ./tree { Tree }
 
 const degree = 10_000_000
+
+fn groups_of(homes: [Home], size: Size) -> List<Frozen<Group>> {
+  homes.chunks(size)
+    .list()
+    .filter_map(some_homes => Tree.new(some_homes, 2).select(SampleSearch {}.search()))
+}
 
 // The west and east of the box around homes at these longitudes, in a view with these edges.
 fn sides(west: Int, east: Int, longitudes: [Int]) -> (Int, Int) {
@@ -14,7 +22,7 @@ fn sides(west: Int, east: Int, longitudes: [Int]) -> (Int, Int) {
   })
 
   view = View(0, Longitude(west * degree), 0, Longitude(east * degree))
-  bounds = Bounds.around(homes.chunks(2).list(), view)
+  bounds = Bounds.around(groups_of(homes, 2), view)
   (Int(bounds.west) / degree, Int(bounds.east) / degree)
 }
 
@@ -40,7 +48,7 @@ test "a view of the box has every home, and one is on each of its edges" (
   search = sample.search()
   homes = homes_from(samples).filter(home => search.matches(home))
   if homes.is_empty() { return }
-  Bounds { south, west, north, east } = Bounds.around(homes.chunks(3).list(), search.view)
+  Bounds { south, west, north, east } = Bounds.around(groups_of(homes, 5), search.view)
   zoomed = Search { ..search, view: View(south, west, north, east) }
   expect homes.all(home => zoomed.matches(home))
   expect [south, north].all(edge => homes.any(home => home.latitude == edge))
