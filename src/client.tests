@@ -37,7 +37,7 @@ pub fn Query.bytes(self) -> List<u8> {
 // A latitude and a longitude, in ten-millionths of a degree.
 pub type Place = (i32, i32)
 
-fn Query.east_of_edge(self, longitude: Int) -> Int {
+pub fn Query.east_of_edge(self, longitude: Int) -> Int {
   distance = longitude - to_units(@west)
   if distance < 0 { distance + to_units(360.0) } else { distance }
 }

@@ -284,6 +284,47 @@ test "a request with the other kind's size, or a page limit under 9, gets no rep
   })
 }
 
+test "after a reload, a marker that changed is refused, and the new one goes on where it left off" {
+  with_tower(() => {
+    stale = first_marker_of(world)
+    reload_config([("homes.csv", tower_file.replace("7,47.6,-122.3,500000,2\n", ""))])
+    expect send(stale.bytes()) == page_refusal(7)
+
+    fresh = first_marker_of(world)
+    expect fresh.mark.count() == 4
+    expect_seattle_page(fresh.after(500_000, 7), [2, 5], status: 0, before: 2)
+  })
+}
+
+test "clients that open a cluster during a reload each get a page of one version of it" {
+  with_tower(() => {
+    opening = Opening { ..first_marker_of(world), byte_limit: 73 }
+    for i in 0..3 { udp_connect_to("web-{i}", 8090) }
+
+    // The cluster's bytes stay the same, and two of its homes change.
+    renamed = tower_file.replace("\n7,", "\n17,").replace("\n3,", "\n13,")
+    (pages, _) = simulate(
+      only: [],
+      () => tasks.all(
+        () => tasks.map_index(3, i => {
+          request = Opening { ..opening.after(400_000, 9), map: Query { ..world, id: u32(i) } }
+          decode_page(write_bytes("web-{i}", request.bytes(), 10s).bytes())
+        }),
+        () => reload_config([("homes.csv", renamed)]),
+      ),
+    )
+    expect pages.map(page => page.id) == [0, 1, 2]
+    expect pages.all(page => page.ids() == [3, 7] or page.ids() == [13, 17])
+    expect open(opening).ids() == [9, 13]
+  })
+}
+
+test "a sender outside the allowed networks gets no page" {
+  pin = Opening { map: world, mark: :pin(515_000_000, -1_000_000, 1, 800_000) }
+  (network, size) = each(("10.0.0.0/8", 0), ("127.0.0.0/8", 52))
+  with_listings(tower_file, ["--allow", network], () => { expect send(pin.bytes()).size == size })
+}
+
 test "the server doesn't start without good listings" {
   scenarios.run(main, autostart: false, files: [("bad.csv", "{one_home}oops\n")], () => {
     result = run_command("--listen 127.0.0.1:8090 --listings {each("bad.csv", "missing.csv")}")
@@ -329,6 +370,20 @@ test "a request is dropped and logged if it takes two seconds, and the next is a
       expect since.log_lines()
         == if is_dropped { ["dropped a request: too busy to answer in time"] } else { [] }
       expect ask(Query {}).total == 0
+    },
+  )
+}
+
+test "a request for a page is dropped and logged if it takes two seconds" {
+  request = Opening { map: world, mark: :pin(0, 0, 1, 1) }.bytes()
+  scenarios.run(
+    () => serve_slowly(2100ms),
+    () => {
+      udp_connect_to("web", 8090)
+      since = checkpoint()
+      expect write_bytes("web", request, 10s).bytes().is_empty()
+      expect since.log_lines() == ["dropped a request: too busy to answer in time"]
+      expect send(request) == page_refusal(7)
     },
   )
 }
