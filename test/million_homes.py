@@ -100,6 +100,56 @@ def check_view(client, homes, degrees, prices, bedrooms, screen):
     return len(places)
 
 
+def page_request(map_request, marker, order, after, byte_limit):
+    start = (1, *after) if after else (0, 0, 0)
+    return b"LST?" + map_request[4:] + marker + struct.pack(">2BIQH", order, *start, byte_limit)
+
+
+def exchange(client, datagram):
+    client.send(datagram)
+    return client.recv(1 << 16)
+
+
+def check_pages(client, homes, bedrooms):
+    """Opens one cluster of every matching home, in a view across the 180th meridian."""
+    view = [edge * DEGREE for edge in (-90, 10, 90, 9)]
+    map_request = request(view, ANY_PRICE, bedrooms, (1280, 800, 32), 36)
+    cluster = exchange(client, map_request)[HEADER_SIZE:]
+    matching = scan(homes, view, ANY_PRICE, bedrooms)
+    latitudes = [home[1] for home in matching]
+    longitudes = sorted((home[2] for home in matching), key=lambda x: (x < view[1], x))
+    box = [min(latitudes), longitudes[0], max(latitudes), longitudes[-1]]
+    for order, direction in [(0, 1), (1, -1)]:
+        matching.sort(key=lambda home: (direction * home[3], home[0]))
+        for before in [0, len(matching) // 2, len(matching) - 100, len(matching)]:
+            after = (matching[before - 1][3], matching[before - 1][0]) if before else None
+            for byte_limit, room in [(1200, 55), (65_535, 3117)]:
+                page = matching[before:before + room]
+                has_more = before + room < len(matching)
+                expected = struct.pack(">4sIBIH4i", b"LST!", 7, has_more, before, len(page), *box)
+                expected += b"".join(struct.pack(">2iQIB", y, x, n, p, b) for n, y, x, p, b in page)
+                asked = page_request(map_request, cluster, order, after, byte_limit)
+                assert exchange(client, asked) == expected
+
+
+def check_page_speed(client):
+    """A page from the middle is the slowest. Each request's best time leaves out other load."""
+    filtered = request(WORLD, ANY_PRICE, (1, 5), (1280, 800, 32), 36)
+    requests = [filtered]
+    for map_request in [filtered, request(WORLD, ANY_PRICE, ANY_BEDROOMS, (1280, 800, 32), 36)]:
+        cluster = exchange(client, map_request)[HEADER_SIZE:]
+        requests.append(page_request(map_request, cluster, 0, (440_000, 0), 1200))
+
+    def seconds_for(datagram):
+        start = time.monotonic()
+        assert exchange(client, datagram)[8] == 1
+        return time.monotonic() - start
+
+    rounds = [[seconds_for(datagram) for datagram in requests] for _ in range(30)]
+    for_map, *for_pages = map(min, zip(*rounds))
+    assert max(for_pages) <= 2 * for_map, f"pages took {for_pages} s, and the map {for_map} s"
+
+
 def ask_for_total(client):
     client.send(request(WORLD, ANY_PRICE, ANY_BEDROOMS, (1280, 800, 32), 1200))
     return int.from_bytes(client.recv(1 << 16)[9:13], "big")
@@ -249,6 +299,9 @@ def main():
             check_view(client, homes, view, ANY_PRICE, ANY_BEDROOMS, laptop)
             check_view(client, homes, view, (300_000, 900_000), (2, 4), laptop)
         assert check_view(client, homes, country, ANY_PRICE, (1, 5), (65_535, 65_535, 8)) == 3118
+        check_pages(client, homes, ANY_BEDROOMS)
+        check_pages(client, homes, (1, 5))
+        check_page_speed(client)
         check_timeout(client, server, country)
         with checking_log_rate():
             check_drops_add_up(country)
