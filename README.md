@@ -1,6 +1,6 @@
 # A Map in One Packet
 
-A UDP server that summarizes the property listings in a map view as pins and clusters, with as much detail as one reply can hold. It descends a spatial tree, opens the groups that are most spread out on screen first, and merges markers that would overlap. (A *marker* is a pin or a cluster.)
+A UDP server that summarizes the property listings in a map view as pins and clusters, with as much detail as one reply can hold. It descends a spatial tree, opens the groups that are most spread out on screen first, and merges markers that would overlap. (A *marker* is a pin or a cluster.) Any marker can be opened, to list its homes a page at a time and get the box to zoom to.
 
 ## Running it
 
@@ -20,13 +20,22 @@ Then, in another terminal, ask about the same view with two byte limits:
     47.6101, -122.3421: 4 homes from 689000 to 1250000
     47.5612, -122.3870: 2 homes from 615000 to 760000
 
+Add a marker's number to open it:
+
+    $ python3 examples/ask.py 60 2
+    zoom to 47.5480, -122.3870, 47.5612, -122.2750
+    47.5480, -122.2750: home 108 for 615000, with 3 bedrooms
+    47.5612, -122.3870: home 106 for 760000, with 2 bedrooms
+
 - **The listings** are a CSV file with the columns `id`, `latitude`, `longitude` (in degrees), `price` and `bedrooms`. SIGHUP reads it again while the server keeps answering. A bad row or a repeated id rejects the whole file: at startup the server exits with 2, and on a reload it logs why and keeps the old listings.
 - **Only this machine is answered,** unless you name the web tier's networks, as in `--allow 10.1.0.0/16 --allow 127.0.0.0/8`. Replies are much larger than requests and UDP senders can be forged, so keep the port off the internet.
 - **The web tier should choose the marker's size and the byte limit itself, and cap the width and height that a browser reports.** The server answers any sizes, and a stretched screen with tiny markers can take it a second (see Speed).
 
 ## The protocol
 
-A request is one datagram of 42 bytes, and anything else is ignored. Numbers are big-endian, coordinates are in ten-millionths of a degree, and every range includes both ends. Requests change nothing, so if a reply is lost, ask again.
+A request is one datagram, of 42 bytes for a map or 79 for a page of a marker's homes, and anything else is ignored. Numbers are big-endian, coordinates are in ten-millionths of a degree, and every range includes both ends. Requests change nothing, so if a reply is lost, ask again.
+
+### A map
 
 | Offset | Type | Request field |
 |-|-|-|
@@ -55,6 +64,44 @@ A request is one datagram of 42 bytes, and anything else is ignored. Numbers are
 | 3 | Refused: a filter's low end is above its high end |
 | 4 | Refused: a size in pixels is 0 |
 | 5 | Refused: the byte limit is under 36. Under 9, not even a refusal is sent |
+
+### Opening a marker
+
+The server keeps nothing between requests, so any server with the same listings can answer any page.
+
+| Offset | Type | Request field |
+|-|-|-|
+| 0 | 4 bytes | `LST?` |
+| 4 | u32 | An id, which the reply repeats |
+| 8 | 34 bytes | Bytes 8 to 41 of the map's request, including its byte limit |
+| 42 | 21 bytes | The pin or cluster, as the map's reply gave it |
+| 63 | u8 | The order: 0 for cheapest first, 1 for dearest first. In both, equal prices go by lower id first |
+| 64 | u8 | The start: 0 for the first page, 1 to go on after the price and id below |
+| 65 | u32, u64 | That price and id, which a first page ignores. For the next page, send those of this page's last home. They needn't be a listing's |
+| 77 | u16 | The page's byte limit. 1,200 holds 55 homes |
+
+| Offset | Type | Reply field |
+|-|-|-|
+| 0 | 4 bytes | `LST!` |
+| 4 | u32 | The request's id |
+| 8 | u8 | The status. A refusal ends here |
+| 9 | u32 | How many of the marker's homes come before this page |
+| 13 | u16 | How many this page holds |
+| 15 | 4 × i32 | The box: south, west, north and east |
+| 31 | 21 bytes each | A home: i32 latitude, i32 longitude, u64 id, u32 price, u8 bedrooms |
+
+| Status | Meaning |
+|-|-|
+| 0 | No homes follow this page |
+| 1 | More homes follow this page |
+| 2 to 4 | Refused, as the map would be |
+| 5 | Refused: the map's byte limit is under 36, or the page's is under 52. If the page's is under 9, not even a refusal is sent |
+| 6 | Refused: the order or the start is above 1 |
+| 7 | Refused: on today's listings, the map has no marker with exactly those bytes. Fetch the map again |
+
+- The lowest status that applies wins, among the refusals.
+- The homes are those that this map counts in the marker, including any that were merged into it. A page holds as many as fit its limit and one datagram, and past the last home it's empty.
+- The box is the tightest around all the marker's homes, on every page, and can be sent as a map's view. Its west and east are the longitudes, as listed, of the first and last homes going east across the view. Where 180 and -180 are one place in that view, 180 comes first.
 
 ## What's proved, and what's tested
 
