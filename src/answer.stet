@@ -9,7 +9,8 @@ import ./protocol { PageRequest, Query, Refusal }
 import ./screen { Screen }
 import ./tree { Tree }
 import ./wire {
-  Asked, Sharing, asked_in, is_reply, is_request, is_valid_request, marker_count, record_in,
+  Asked, Sharing, asked_in, asked_page_in, is_page_reply, is_page_request, is_reply, is_request,
+  is_valid_request, marker_count, record_in,
 }
 
 fn summarize(tree: Tree, query: Query) -> Layout {
@@ -117,6 +118,20 @@ fn map_reply(datagram: [u8], tree: Tree) -> List<u8>? {
 }
 
 fn page_reply(datagram: [u8], tree: Tree) -> List<u8>? {
+  // A page fits the limit that the request ends with, and one datagram.
+  claim if result is some(reply) {
+    datagram.be16(77) is some(byte_limit) and reply.size <= byte_limit and reply.size <= 65_507
+  }
+
+  // Only a request gets a reply, and every request does if its page's limit holds a refusal.
+  claim (result is not none)
+    == (is_page_request(datagram) and asked_page_in(datagram).byte_limit >= 9)
+
+  // A request that makes no sense is refused, with its id and the lowest status that applies.
+  claim if result is some(reply) and asked_page_in(datagram).refusal() is some(status) {
+    reply.size == 9 and is_page_reply(reply, asked_in(datagram).id, status)
+  }
+
   request = try protocol.parse_page_request(datagram)
   open_marker(request, tree) catch refusal {
     reply = protocol.encode_page_refusal(request.map.id, refusal)
@@ -126,6 +141,9 @@ fn page_reply(datagram: [u8], tree: Tree) -> List<u8>? {
 
 // The map is laid out again for each page, so nothing is kept between requests.
 fn open_marker(request: PageRequest, tree: Tree) -> List<u8> fails Refusal {
+  claim if request.asked().refusal() is some(status) { fails refusal and refusal.status == status }
+  claim if succeeds { 31 <= result.size <= min(Int(request.byte_limit), 65_507) }
+
   query = request.map.query()
   paging = request.paging()
   layout = summarize(tree, query)

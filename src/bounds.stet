@@ -25,6 +25,7 @@ fn Bounds.union(self, other: Bounds, view: View) -> Bounds {
 // allow(deep-input): it goes no deeper than the tree's cuts, of which there are 64 at most.
 fn Bounds.of(group: Frozen<Group>, view: View) -> Bounds {
   decreases group.count
+  claim terminates
 
   // Across the 180th meridian, the homes at the ends of the extent aren't the first and last.
   Extent { latitudes, longitudes, .. } = group.extent

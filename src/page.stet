@@ -50,6 +50,8 @@ fn keep_first(edit homes: List<Home>, count: Size, order: Order) -> Key {
 }
 
 pub fn pick_page(leaves: [[Home]], paging: Paging) -> Page {
+  claim result.homes.size <= paging.max_homes
+
   Paging { order, max_homes, .. } = paging
   var skipped = 0, shortlist = List<Home>()
   var cutoff: Key? = none  // A home that comes after this is too late for the page.

@@ -8,7 +8,7 @@ import ./marker { Marker, total_count }
 import ./page { Key, Order, Page, Paging }
 import ./screen { Length, Screen }
 import ./search { Search, View }
-import ./wire { Asked, describes, is_at, record_in }
+import ./wire { Asked, AskedPage, describes, is_at, record_in }
 
 // The tags differ so that a server never answers a reply, and two can't keep each other busy.
 const request_tag = "MAP?"
@@ -159,8 +159,23 @@ pub data PageRequest {
   byte_limit: u16,
 }
 
+pub spec fn PageRequest.asked(self) -> AskedPage {
+  AskedPage {
+    map: @map.asked(),
+    marker: @marker,
+    order: @order,
+    start: @start,
+    price: @after.price,
+    id: @after.id,
+    byte_limit: @byte_limit,
+  }
+}
+
 // Returns none if the datagram isn't a request for a page.
 pub fn parse_page_request(datagram: [u8]) -> PageRequest? {
+  claim (result is not none) == wire.is_page_request(datagram)
+  claim if result is some(request) { request.asked() == wire.asked_page_in(datagram) }
+
   if datagram.size != page_request_size { return none }
   var fields = cursor.new(try datagram.strip_prefix(page_request_tag))
   read_page_request(edit fields) catch _ { panic("a request's size covers its fields") }
@@ -179,6 +194,18 @@ fn read_page_request(edit fields: cursor.Cursor) -> PageRequest {
 
 // The map's refusals have lower statuses, so ask for its query first.
 pub fn PageRequest.paging(self) -> Paging fails Refusal {
+  claim if @asked().map.refusal() is none {
+    if fails refusal {
+      @asked().refusal() == Int(refusal.status)
+    } else {
+      @asked().refusal() is none
+    }
+  }
+
+  claim if succeeds {
+    0 <= min(Int(@byte_limit), 65_507) - (31 + 21 * result.max_homes) < 21
+  }
+
   if @byte_limit < page_header_size + home_bytes { fail :limit_too_small }
   order: Order = match @order {
     0 => :cheapest_first
@@ -264,6 +291,8 @@ pub fn encode_layout(id: u32, layout: Layout) -> List<u8> {
 }
 
 pub fn encode_page_refusal(id: u32, refusal: Refusal) -> List<u8> {
+  claim result.size == 9 and wire.is_page_reply(result, id, refusal.status)
+
   begin_reply(page_reply_tag, id, refusal.status)
 }
 
@@ -278,6 +307,8 @@ fn encode_home(home: Home) -> List<u8> {
 }
 
 pub fn encode_page(id: u32, page: Page, bounds: Bounds) -> List<u8> {
+  claim result.size == 31 + 21 * page.homes.size
+
   status = if page.has_more { status_has_more } else { status_complete }
   var bytes = begin_reply(page_reply_tag, id, status)
   bytes.put_be32(u32(page.skipped))
@@ -286,7 +317,11 @@ pub fn encode_page(id: u32, page: Page, bounds: Bounds) -> List<u8> {
   bytes.put_be32(u32.wrap(bounds.west))
   bytes.put_be32(u32.wrap(bounds.north))
   bytes.put_be32(u32.wrap(bounds.east))
-  for home in page.homes { bytes.append(encode_home(home)) }
+  for done, home in page.homes {
+    invariant bytes.size == 31 + 21 * done
+
+    bytes.append(encode_home(home))
+  }
 
   bytes
 }

@@ -1,6 +1,8 @@
 // What the bytes of a request and a reply mean, as README.md gives them, for the claims on
-// `reply_to`. None of this is compiled. It doesn't call the code that it judges, and has its own
-// numbers, so that one slip can't change both.
+// `map_reply` and `page_reply`. None of this is compiled. It doesn't call the code that it judges,
+// and has its own numbers, so that one slip can't change both.
+part wire_pages
+
 import ./canvas { Canvas, Place, place_of }
 import ./extent { Range }
 import ./home { Home }
@@ -12,6 +14,8 @@ spec fn u8_at(bytes: [u8], at: Int) -> Int { bytes.get(at) else 0 }
 spec fn u16_at(bytes: [u8], at: Int) -> Int { bytes.be16(at) else 0 }
 
 spec fn u32_at(bytes: [u8], at: Int) -> Int { bytes.be32(at) else 0 }
+
+spec fn u64_at(bytes: [u8], at: Int) -> Int { bytes.be64(at) else 0 }
 
 spec fn i32_at(bytes: [u8], at: Int) -> Int {
   if u32_at(bytes, at) < 1 << 31 { u32_at(bytes, at) } else { u32_at(bytes, at) - (1 << 32) }
