@@ -1,6 +1,6 @@
 // The box to zoom to, to see a marker's homes.
 import ./extent { Extent }
-import ./home { Latitude, Longitude }
+import ./home { Home, Latitude, Longitude }
 import ./search { View }
 import ./tree { Group }
 
@@ -11,6 +11,42 @@ pub data Bounds { south: Latitude, west: Longitude, north: Latitude, east: Longi
 // are beyond the 180th meridian, so where it crosses that, 180 comes just before -180.
 fn meets_first(view: View, a: Longitude, b: Longitude) -> Bool {
   if (a < view.west) == (b < view.west) { a < b } else { a > b }
+}
+
+spec fn Bounds.holds(self, home: Home, view: View) -> Bool {
+  @south <= home.latitude <= @north
+    and not meets_first(view, home.longitude, @west)
+    and not meets_first(view, @east, home.longitude)
+}
+
+// Whether each edge is at the outermost of the homes.
+pub spec fn Bounds.is_around(self, homes: [Home], view: View) -> Bool {
+  opaque
+  (every home in homes { @holds(home, view) })
+    and (any home in homes { home.latitude == @south })
+    and (any home in homes { home.longitude == @west })
+    and (any home in homes { home.latitude == @north })
+    and (any home in homes { home.longitude == @east })
+}
+
+proof fn union_is_around(
+  a: Bounds,
+  b: Bounds,
+  in_a: [Home],
+  in_b: [Home],
+  homes: [Home],
+  view: View,
+) {
+  require a.is_around(in_a, view) and b.is_around(in_b, view)
+  require every home: Home {
+    homes.count_of(home) == in_a.count_of(home) + in_b.count_of(home)
+  }
+
+  claim a.union(b, view).is_around(homes, view)
+
+  prove every home in in_a { homes.has(home) }
+  prove every home in in_b { homes.has(home) }
+  prove every home in homes { in_a.has(home) or in_b.has(home) }
 }
 
 fn Bounds.union(self, other: Bounds, view: View) -> Bounds {
@@ -26,12 +62,15 @@ fn Bounds.union(self, other: Bounds, view: View) -> Bounds {
 fn Bounds.of(group: Frozen<Group>, view: View) -> Bounds {
   decreases group.count
   claim terminates
+  claim result.is_around(group.homes(), view)
 
   // Across the 180th meridian, the homes at the ends of the extent aren't the first and last.
   Extent { latitudes, longitudes, .. } = group.extent
   if longitudes.low < view.west <= longitudes.high {
     (a, b) = group.open() else panic("a group with two longitudes isn't at one spot")
-    return Bounds.of(a, view).union(Bounds.of(b, view), view)
+    (around_a, around_b) = (Bounds.of(a, view), Bounds.of(b, view))
+    proof union_is_around(around_a, around_b, a.homes(), b.homes(), group.homes(), view)
+    return around_a.union(around_b, view)
   }
 
   Bounds {
@@ -45,9 +84,19 @@ fn Bounds.of(group: Frozen<Group>, view: View) -> Bounds {
 // The groups' homes have to be in view.
 pub fn Bounds.around(groups: [Frozen<Group>], view: View) -> Bounds {
   require not groups.is_empty()
+  claim result.is_around(groups.flat_map(group => group.homes()), view)
 
   var bounds = Bounds.of(groups[0], view)
-  for group in groups[1..] { bounds = bounds.union(Bounds.of(group, view), view) }
+  for at in 1..groups.size {
+    invariant bounds.is_around(groups[..at].flat_map(group => group.homes()), view)
+
+    next = Bounds.of(groups[at], view)
+    spec before = groups[..at].flat_map(group => group.homes())
+    spec after = groups[..at + 1].flat_map(group => group.homes())
+    prove after == before + groups[at].homes()
+    proof union_is_around(bounds, next, before, groups[at].homes(), after, view)
+    bounds = bounds.union(next, view)
+  }
 
   bounds
 }

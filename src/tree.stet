@@ -23,7 +23,7 @@ pub type Group {
   claim every home in homes_in(@parts) { @extent.holds(home) }
   claim @extent.prices.is_price_range_of(homes_in(@parts))
   claim @extent.is_on_globe()
-  claim if @parts is :leaf(homes) { @extent.is_box_around(homes) }
+  claim @extent.is_box_around(homes_in(@parts))
   claim anchor_in(@parts) is some(home) and homes_in(@parts).has(home)
   claim if @saved_anchor is some(home) { anchor_in(@parts) == home }
 
