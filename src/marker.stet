@@ -43,8 +43,14 @@ pub fn Marker.count(self) -> Int {
 
 // The marker's homes, borrowed from the tree's leaves, since a copy of a million is slow to make.
 pub fn Marker.leaves(self) -> List<[Home]> {
+  claim result.flat_map(homes => homes) == @homes()
+
   var leaves = List<[Home]>()
-  for group in @groups { group.add_leaves_to(edit leaves) }
+  for at, group in @groups {
+    invariant leaves.flat_map(homes => homes) == @groups[..at].flat_map(each => each.homes())
+
+    group.add_leaves_to(edit leaves)
+  }
 
   leaves
 }

@@ -1,5 +1,7 @@
 // Picks one page of a marker's homes. It reads each home once, and sorts only a few, so the last
 // page of a million homes is as quick as the first.
+part page_order
+
 import sorted
 import ./home { Home }
 
@@ -31,45 +33,120 @@ pub data Page {
   has_more: Bool,
 }
 
-// If each home beats the last, as in a tower that's listed by price, they're all shortlisted. A
-// heap, or a shortlist of just two pages, then takes twice as long.
+// Whether this is the page that's wanted of these homes: as many as fit, in order, with none that's
+// skipped or repeated, and none left out before its last.
+pub spec fn Page.is_from(self, homes: [Home], paging: Paging) -> Bool {
+  @skipped == homes.count(home => paging.skips(home))
+    and @homes.size == min(paging.max_homes, homes.size - @skipped)
+    and @has_more == (@skipped + @homes.size < homes.size)
+    and @homes.sorted((a, b) => paging.order.precedes(key_of(a), key_of(b)))
+    and (every home in @homes {
+      not paging.skips(home) and @homes.count_of(home) <= homes.count_of(home)
+    })
+    and every home in homes {
+      every later in @homes {
+        if not paging.skips(home) and paging.order.precedes(key_of(home), key_of(later)) {
+          @homes.has(home)
+        }
+      }
+    }
+}
+
+// The shortlist is cut back to one page when it has this many. If each home beats the last, as in a
+// tower that's listed by price, they're all shortlisted, and a heap would take twice as long.
 const shortlist_pages = 16
 
 // Keeps the first `count` homes, in no order, and returns the key of the last of them.
 fn keep_first(edit homes: List<Home>, count: Size, order: Order) -> Key {
   require 1 <= count <= homes.size
-
-  sorted.select_nth(edit homes, count - 1, (a, b) => order.precedes(key_of(a), key_of(b)))
-  var last = key_of(homes[0])
-  for home in homes[..count] {
-    if order.precedes(last, key_of(home)) { last = key_of(home) }
+  claim count <= homes.size <= old homes.size
+  claim any home in old homes { key_of(home) == result }
+  claim every home: Home {
+    homes.count_of(home)
+      == if order.precedes(result, key_of(home)) { 0 } else { (old homes).count_of(home) }
   }
 
-  homes.retain(home => not order.precedes(last, key_of(home)))
-  last
+  first = sorted.smallest(homes, count, (a, b) => order.precedes(key_of(a), key_of(b)))
+  cutoff = key_of(first[count - 1])
+  homes.retain(home => not order.precedes(cutoff, key_of(home)))
+
+  // `smallest` doesn't claim which homes it returns, so the claims above rest on this check.
+  if homes.size < count or not homes.any(home => key_of(home) == cutoff) {
+    panic("a page's worth of homes end at the cutoff")
+  }
+
+  cutoff
+}
+
+fn is_too_late(home: Home, cutoff: Key?, order: Order) -> Bool {
+  cutoff is some(key) and order.precedes(key, key_of(home))
+}
+
+// Of the homes seen so far, those that could still be on the page.
+type Shortlist {
+  paging: Paging,
+  skipped: Size = 0,
+  homes: List<Home> = [],
+  cutoff: Key? = none,  // A page's worth of homes come no later than this.
+  seen: ProofOnly<List<Home>> = proof_only([]),
+}
+  claim @skipped == @seen.count(home => @paging.skips(home))
+  claim @skipped + @homes.size <= @seen.size
+  claim if @cutoff is none {
+    @skipped + @homes.size == @seen.size
+  } else {
+    @homes.size >= @paging.max_homes
+  }
+  claim every home: Home {
+    is_left_out = @paging.skips(home) or is_too_late(home, @cutoff, @paging.order)
+    @homes.count_of(home) == if is_left_out { 0 } else { @seen.count_of(home) }
+  }
+
+fn Shortlist.offer(edit self, home: Home) {
+  claim @seen == old @seen + [home] and @paging == old @paging
+
+  @seen = proof_only(@seen + [home])
+  if @paging.skips(home) {
+    @skipped += 1
+  } else if not is_too_late(home, @cutoff, @paging.order) {
+    @homes.push(home)
+    if @homes.size == shortlist_pages * @paging.max_homes {
+      prove every each in @homes { not is_too_late(each, @cutoff, @paging.order) }
+      @cutoff = keep_first(edit @homes, @paging.max_homes, @paging.order)
+    }
+  }
+}
+
+fn Shortlist.page(self, total: Int) -> Page {
+  proved require total == @seen.size
+  claim result.is_from(@seen, @paging)
+
+  var homes = copy @homes
+  homes.sort_with((a, b) => @paging.order.precedes(key_of(a), key_of(b)))
+  spec all = homes
+  prove every home in all { not is_too_late(home, @cutoff, @paging.order) }
+  prove every home in @seen {
+    @paging.skips(home) or is_too_late(home, @cutoff, @paging.order) or all.has(home)
+  }
+
+  homes.truncate(@paging.max_homes)
+  Page { skipped: @skipped, homes, has_more: @skipped + homes.size < total }
 }
 
 pub fn pick_page(leaves: [[Home]], paging: Paging) -> Page {
-  claim result.homes.size <= paging.max_homes
+  claim result.is_from(leaves.flat_map(leaf => leaf), paging)
 
-  Paging { order, max_homes, .. } = paging
-  var skipped = 0, shortlist = List<Home>()
-  var cutoff: Key? = none  // A home that comes after this is too late for the page.
-  for leaf in leaves {
-    for home in leaf {
-      if paging.skips(home) {
-        skipped += 1
-      } else if not (cutoff is some(key) and order.precedes(key, key_of(home))) {
-        shortlist.push(home)
-        if shortlist.size == shortlist_pages * max_homes {
-          cutoff = keep_first(edit shortlist, max_homes, order)
-        }
-      }
+  var shortlist = Shortlist { paging }
+  for done, leaf in leaves {
+    invariant shortlist.paging == paging and shortlist.seen == leaves[..done].flat_map(each => each)
+
+    for at, home in leaf {
+      invariant shortlist.paging == paging
+      invariant shortlist.seen == leaves[..done].flat_map(each => each) + leaf[..at]
+
+      shortlist.offer(home)
     }
   }
 
-  shortlist.sort_with((a, b) => order.precedes(key_of(a), key_of(b)))
-  shortlist.truncate(max_homes)
-  has_more = skipped + shortlist.size < leaves.sum(leaf => leaf.size)
-  Page { skipped, homes: shortlist, has_more }
+  shortlist.page(leaves.sum(leaf => leaf.size))
 }

@@ -195,6 +195,7 @@ pub fn Group.open(self) -> (Frozen<Group>, Frozen<Group>)? {
 // Adds the homes of each of the group's leaves, without copying them.
 pub fn Group.add_leaves_to(self, edit leaves: List<[Home]>) {
   from self
+  claim leaves.flat_map(homes => homes) == (old leaves).flat_map(homes => homes) + @homes()
 
   match @parts {
     :leaf(homes) => leaves.push(homes)
