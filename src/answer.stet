@@ -1,16 +1,19 @@
 // Turns one datagram into its reply. Nothing here waits or uses a port.
+part page_bytes
+
 import ./bounds { Bounds }
 import ./canvas { Canvas, northing_never_falls }
 import ./home { Home }
 import ./layout { Layout, are_apart, fewer_markers_fit, lay_out, pins_lone_homes }
 import ./marker { Marker, times_counted, total_count }
-import ./page { pick_page }
+import ./page { Page, Paging, page_is_run, pick_page }
 import ./protocol { PageRequest, Query, Refusal }
 import ./screen { Screen }
+import ./search { View }
 import ./tree { Tree }
 import ./wire {
-  Asked, Sharing, asked_in, asked_page_in, is_page_reply, is_page_request, is_reply, is_request,
-  is_valid_request, marker_count, record_in,
+  Asked, AskedPage, Sharing, asked_in, asked_page_in, is_page_reply, is_page_request, is_reply,
+  is_request, is_valid_request, marker_count, record_in,
 }
 
 fn summarize(tree: Tree, query: Query) -> Layout {
@@ -148,8 +151,27 @@ fn open_marker(request: PageRequest, tree: Tree) -> List<u8> fails Refusal {
   paging = request.paging()
   layout = summarize(tree, query)
   marker = layout.markers.first_where(each => request.names(each)) else fail :no_such_marker
-  bounds = Bounds.around(marker.groups, query.search.view)
-  protocol.encode_page(request.map.id, pick_page(marker.leaves(), paging), bounds)
+  list_marker(request, marker, paging, query.search.view)
+}
+
+fn list_marker(request: PageRequest, marker: Marker, paging: Paging, view: View) -> List<u8> {
+  proved require protocol.is_as_asked(paging, request.asked())
+  proved require request.asked().map.refusal() is none
+  proved require view.west == request.asked().map.canvas().west
+  claim 31 <= result.size <= min(Int(request.byte_limit), 65_507)
+  claim request.asked().is_answered_by(result, marker.homes())
+
+  page = pick_page(marker.leaves(), paging)
+  bounds = Bounds.around(marker.groups, view)
+  reply = protocol.encode_page(request.map.id, page, bounds)
+  proof box_in_bytes(reply, request.asked().map, bounds, marker.homes(), view)
+  prove every ordered: List<Home> {
+    if request.asked().arranges(marker.homes(), ordered) { request.asked().lists(reply, ordered) }
+  } by {
+    page_in_bytes(reply, request.asked(), page, bounds, paging, marker.homes(), ordered)
+  }
+
+  reply
 }
 
 // Of two requests that differ only in their byte limits, the one with the smaller limit gets the

@@ -8,7 +8,7 @@ import ./marker { Marker, total_count }
 import ./page { Key, Order, Page, Paging }
 import ./screen { Length, Screen }
 import ./search { Search, View }
-import ./wire { Asked, AskedPage, describes, is_at, record_in }
+import ./wire { Asked, AskedPage, describes, entry_in, is_at, is_entry_for, record_in }
 
 // The tags differ so that a server never answers a reply, and two can't keep each other busy.
 const request_tag = "MAP?"
@@ -192,6 +192,16 @@ fn read_page_request(edit fields: cursor.Cursor) -> PageRequest {
   }
 }
 
+pub spec fn is_as_asked(paging: Paging, asked: AskedPage) -> Bool {
+  0 <= min(asked.byte_limit, 65_507) - (31 + 21 * paging.max_homes) < 21
+    and asked.order == (if paging.order is :cheapest_first { 0 } else { 1 })
+    and if paging.after is some(key) {
+      asked.start == 1 and asked.price == key.price and asked.id == key.id
+    } else {
+      asked.start == 0
+    }
+}
+
 // The map's refusals have lower statuses, so ask for its query first.
 pub fn PageRequest.paging(self) -> Paging fails Refusal {
   claim if @asked().map.refusal() is none {
@@ -202,9 +212,7 @@ pub fn PageRequest.paging(self) -> Paging fails Refusal {
     }
   }
 
-  claim if succeeds {
-    0 <= min(Int(@byte_limit), 65_507) - (31 + 21 * result.max_homes) < 21
-  }
+  claim if succeeds { is_as_asked(result, @asked()) }
 
   if @byte_limit < page_header_size + home_bytes { fail :limit_too_small }
   order: Order = match @order {
@@ -297,6 +305,8 @@ pub fn encode_page_refusal(id: u32, refusal: Refusal) -> List<u8> {
 }
 
 fn encode_home(home: Home) -> List<u8> {
+  claim result.size == home_bytes and is_entry_for(result, home)
+
   var bytes = List<u8>()
   bytes.put_be32(u32.wrap(home.latitude))
   bytes.put_be32(u32.wrap(home.longitude))
@@ -306,8 +316,18 @@ fn encode_home(home: Home) -> List<u8> {
   bytes
 }
 
+pub spec fn spells_page(bytes: [u8], id: Int, page: Page, bounds: Bounds) -> Bool {
+  Bounds { south, west, north, east } = bounds
+  bytes.size == 31 + 21 * page.homes.size
+    and wire.is_page_reply(bytes, id, if page.has_more { 1 } else { 0 })
+    and wire.count_before(bytes) == page.skipped
+    and wire.home_count(bytes) == page.homes.size
+    and wire.box_in(bytes) == wire.Edges { south, west, north, east }
+    and every i, home in page.homes { is_entry_for(entry_in(bytes, i), home) }
+}
+
 pub fn encode_page(id: u32, page: Page, bounds: Bounds) -> List<u8> {
-  claim result.size == 31 + 21 * page.homes.size
+  claim spells_page(result, id, page, bounds)
 
   status = if page.has_more { status_has_more } else { status_complete }
   var bytes = begin_reply(page_reply_tag, id, status)
@@ -317,8 +337,10 @@ pub fn encode_page(id: u32, page: Page, bounds: Bounds) -> List<u8> {
   bytes.put_be32(u32.wrap(bounds.west))
   bytes.put_be32(u32.wrap(bounds.north))
   bytes.put_be32(u32.wrap(bounds.east))
+  spec header = bytes
   for done, home in page.homes {
-    invariant bytes.size == 31 + 21 * done
+    invariant bytes.size == 31 + 21 * done and bytes[..31] == header
+    invariant every i in 0..done { is_entry_for(entry_in(bytes, i), page.homes[i]) }
 
     bytes.append(encode_home(home))
   }

@@ -41,6 +41,93 @@ pub spec fn is_page_reply(reply: [u8], id: Int, status: Int) -> Bool {
     and u8_at(reply, 8) == status
 }
 
+// Whether one price and id come before another, in the order that's asked for.
+spec fn AskedPage.puts_before(self, price: Int, id: Int, other_price: Int, other_id: Int) -> Bool {
+  (price == other_price and id < other_id)
+    or (@order == 0 and price < other_price)
+    or (@order == 1 and price > other_price)
+}
+
+// Whether `ordered` is these homes in that order. There's one such list if no id is repeated.
+pub spec fn AskedPage.arranges(self, homes: [Home], ordered: [Home]) -> Bool {
+  is_permutation(ordered, homes) and every j in 0..ordered.size {
+    every i in 0..j {
+      @puts_before(ordered[i].price, ordered[i].id, ordered[j].price, ordered[j].id)
+    }
+  }
+}
+
+pub spec fn AskedPage.goes_past(self, home: Home) -> Bool {
+  @start == 1 and not @puts_before(@price, @id, home.price, home.id)
+}
+
+pub spec fn count_before(page: [u8]) -> Int { u32_at(page, 9) }
+
+pub spec fn home_count(page: [u8]) -> Int { u16_at(page, 13) }
+
+// The 21 bytes of a page's home.
+pub spec fn entry_in(page: [u8], index: Int) -> [u8] {
+  start = 31 + 21 * index
+  if 0 <= index and start + 21 <= page.size { page[start..][..21] } else { [] }
+}
+
+pub spec fn is_entry_for(entry: [u8], home: Home) -> Bool {
+  i32_at(entry, 0) == home.latitude
+    and i32_at(entry, 4) == home.longitude
+    and entry.be64(8) == home.id
+    and entry.be32(16) == home.price
+    and entry.get(20) == home.bedrooms
+}
+
+// Whether the page starts where it was asked to in `ordered`, has as many of the next homes as fit,
+// and says whether more follow.
+pub spec fn AskedPage.lists(self, page: [u8], ordered: [Home]) -> Bool {
+  end = count_before(page) + home_count(page)
+  count_before(page) == ordered.count(home => @goes_past(home))
+    and end <= ordered.size
+    and page.size == 31 + 21 * home_count(page)
+    and (end == ordered.size or page.size + 21 > min(@byte_limit, 65_507))
+    and is_page_reply(page, @map.id, if end < ordered.size { 1 } else { 0 })
+    and every i in 0..home_count(page) {
+      is_entry_for(entry_in(page, i), ordered[count_before(page) + i])
+    }
+}
+
+// Whether the page is the right one for a marker with these homes.
+pub spec fn AskedPage.is_answered_by(self, page: [u8], homes: [Home]) -> Bool {
+  opaque
+  @map.has_tightest_box(page, homes) and every ordered: List<Home> {
+    if @arranges(homes, ordered) { @lists(page, ordered) }
+  }
+}
+
+// The first page starts at the first home. While more follow, a page isn't empty, and going on
+// after its last entry starts just where it ended. So pages that are read in turn list each home
+// once.
+pub proof fn pages_follow_on(asked: AskedPage, page: [u8], homes: [Home], ordered: [Home]) {
+  require asked.refusal() is none
+    and asked.order >= 0
+    and asked.arranges(homes, ordered)
+    and asked.lists(page, ordered)
+  claim if asked.start == 0 { count_before(page) == 0 }
+  claim if is_page_reply(page, asked.map.id, 1) { home_count(page) > 0 }
+  claim if home_count(page) > 0 {
+    last = entry_in(page, home_count(page) - 1)
+    next = AskedPage { ..asked, start: 1, price: u32_at(last, 16), id: u64_at(last, 8) }
+    ordered.count(home => next.goes_past(home)) == count_before(page) + home_count(page)
+  }
+
+  if home_count(page) > 0 {
+    spec end = count_before(page) + home_count(page)
+    spec last = entry_in(page, home_count(page) - 1)
+    spec next = AskedPage { ..asked, start: 1, price: u32_at(last, 16), id: u64_at(last, 8) }
+    prove is_entry_for(last, ordered[end - 1])
+    prove ordered == ordered[..end] + ordered[end..]
+    prove ordered[..end].count(home => next.goes_past(home)) == end
+    prove ordered[end..].count(home => next.goes_past(home)) == 0
+  }
+}
+
 // How far east of the view's west edge a longitude is. A view of the whole world has 180 and -180
 // at its two ends, and in any other they're one place.
 spec fn Asked.distance_east(self, longitude: Int) -> Int {
@@ -55,10 +142,10 @@ spec fn Asked.meets_in_order(self, a: Int, b: Int) -> Bool {
   @distance_east(a) < @distance_east(b) or (@distance_east(a) == @distance_east(b) and a >= b)
 }
 
-// The same request for a map, with the page's box as its view.
-pub spec fn Asked.zoomed_to_box_in(self, page: [u8]) -> Asked {
-  Asked {
-    ..self,
+pub spec data Edges { south: Int, west: Int, north: Int, east: Int }
+
+pub spec fn box_in(page: [u8]) -> Edges {
+  Edges {
     south: i32_at(page, 15),
     west: i32_at(page, 19),
     north: i32_at(page, 23),
@@ -66,10 +153,16 @@ pub spec fn Asked.zoomed_to_box_in(self, page: [u8]) -> Asked {
   }
 }
 
+// The same request for a map, with the page's box as its view.
+pub spec fn Asked.zoomed_to_box_in(self, page: [u8]) -> Asked {
+  Edges { south, west, north, east } = box_in(page)
+  Asked { ..self, south, west, north, east }
+}
+
 // Whether each edge of the box is at the outermost of the homes.
 pub spec fn Asked.has_tightest_box(self, page: [u8], homes: [Home]) -> Bool {
   opaque
-  Asked { south, west, north, east, .. } = @zoomed_to_box_in(page)
+  Edges { south, west, north, east } = box_in(page)
   (every home in homes {
     south <= home.latitude <= north
       and @meets_in_order(west, home.longitude)
