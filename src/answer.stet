@@ -7,7 +7,7 @@ import ./home { Home }
 import ./layout { Layout, are_apart, fewer_markers_fit, lay_out, pins_lone_homes }
 import ./marker { Marker, times_counted, total_count }
 import ./page { Page, Paging, page_is_run, pick_page }
-import ./protocol { PageRequest, Query, Refusal }
+import ./protocol { PageRequest, Query, Refusal, Request }
 import ./screen { Screen }
 import ./search { View }
 import ./tree { Tree }
@@ -39,6 +39,18 @@ fn summarize(tree: Tree, query: Query) -> Layout {
 
   matching = tree.select(query.search) else return Layout { markers: [], has_more_detail: false }
   lay_out(matching, query.screen, query.max_markers)
+}
+
+// The markers of a request's map, or none if it's refused.
+spec fn markers_for(request: Request, tree: Tree) -> [Marker] {
+  if request.query() returns query { summarize(tree, query).markers } else { [] }
+}
+
+// Which homes are counted in which marker. A map's claims and its pages' both use this, so they
+// speak of the same homes.
+spec fn sharing_for(map_request: [u8], tree: Tree) -> Sharing {
+  request = protocol.parse_request(map_request) else return Sharing { shares: [] }
+  Sharing { shares: markers_for(request, tree).map(marker => marker.homes()) }
 }
 
 // Returns none if the datagram isn't a request, or if its byte limit can't even hold a refusal.
@@ -87,7 +99,17 @@ fn map_reply(datagram: [u8], tree: Tree) -> List<u8>? {
 
   // Each wanted home is in exactly one marker, whose place, count and prices come from its homes.
   claim if is_valid_request(datagram) and result is some(reply) {
-    any sharing: Sharing { sharing.explains(reply, asked_in(datagram), tree.homes()) }
+    sharing_for(datagram, tree).explains(reply, asked_in(datagram), tree.homes())
+  }
+
+  // Those markers' bytes are in the reply, which is how a request for a page names one.
+  claim if is_valid_request(datagram)
+      and result is some(reply)
+      and protocol.parse_request(datagram) returns some(request) {
+    markers_for(request, tree).size == marker_count(reply)
+      and every i, marker in markers_for(request, tree) {
+        protocol.spells_marker(record_in(reply, i), marker)
+      }
   }
 
   // No two markers overlap, where the request's screen draws the coordinates in their bytes.
@@ -116,6 +138,7 @@ fn map_reply(datagram: [u8], tree: Tree) -> List<u8>? {
   spec wanted = tree.homes().filter(home => asked_in(datagram).wants(home))
   prove wanted == tree.homes().filter(home => query.search.matches(home))
   proof pins_in_bytes(reply, layout.markers, wanted, query.screen, asked_in(datagram).canvas())
+  prove identical(sharing, sharing_for(datagram, tree))
   prove sharing.explains(reply, asked_in(datagram), tree.homes())
   reply
 }
@@ -146,6 +169,18 @@ fn page_reply(datagram: [u8], tree: Tree) -> List<u8>? {
 fn open_marker(request: PageRequest, tree: Tree) -> List<u8> fails Refusal {
   claim if request.asked().refusal() is some(status) { fails refusal and refusal.status == status }
   claim if succeeds { 31 <= result.size <= min(Int(request.byte_limit), 65_507) }
+  claim if succeeds {
+    any marker in markers_for(request.map, tree) {
+      protocol.spells_marker(request.marker, marker)
+        and request.asked().is_answered_by(result, marker.homes())
+    }
+  }
+
+  claim if request.asked().refusal() is none and fails refusal {
+    refusal is :no_such_marker and every marker in markers_for(request.map, tree) {
+      not protocol.spells_marker(request.marker, marker)
+    }
+  }
 
   query = request.map.query()
   paging = request.paging()
@@ -172,6 +207,78 @@ fn list_marker(request: PageRequest, marker: Marker, paging: Paging, view: View)
   }
 
   reply
+}
+
+// Take a map, and a request for a page that repeats the map's fields and makes sense.
+pub proof fn page_opens_marker_of_map(map_request: [u8], page_request: [u8], tree: Tree) {
+  require is_request(map_request) and is_page_request(page_request)
+  require map_request[8..] == page_request[8..42] and asked_page_in(page_request).refusal() is none
+
+  // If the map has the marker, the page is of just the homes that the map counts in it.
+  claim if map_reply(map_request, tree) returns some(map)
+      and page_reply(page_request, tree) returns some(page) {
+    asked = asked_page_in(page_request)
+    every i, homes in sharing_for(map_request, tree).shares {
+      if record_in(map, i) == asked.marker { asked.is_answered_by(page, homes) }
+    }
+  }
+
+  // If the map doesn't have the marker, the status is 7.
+  claim if map_reply(map_request, tree) returns some(map)
+      and page_reply(page_request, tree) returns some(page) {
+    asked = asked_page_in(page_request)
+    (any i in 0..marker_count(map) { record_in(map, i) == asked.marker })
+      or (page.size == 9 and is_page_reply(page, asked.map.id, 7))
+  }
+
+  same_map(map_request, page_request)
+  if protocol.parse_request(map_request) returns some(a)
+      and protocol.parse_page_request(page_request) returns some(b) {
+    prove identical(a, Request { ..b.map, id: a.id })
+    spec markers = markers_for(a, tree)
+    prove identical(markers, markers_for(b.map, tree))
+    if map_reply(map_request, tree) returns some(map) {
+      prove every i, marker in markers {
+        protocol.spells_marker(b.marker, marker) == (record_in(map, i) == b.marker)
+      } by {
+        protocol.one_spelling(record_in(map, i), b.marker, marker)
+      }
+
+      prove every i in 0..markers.size {
+        every j in 0..i { record_in(map, i) != record_in(map, j) }
+      }
+    }
+  }
+}
+
+// A map of a page's box, with the same filters, is answered and has every home of the marker.
+pub proof fn box_shows_whole_marker(map_request: [u8], page_request: [u8], tree: Tree, index: Int) {
+  require is_request(map_request) and is_page_request(page_request)
+  require map_request[8..] == page_request[8..42] and asked_page_in(page_request).refusal() is none
+  claim if map_reply(map_request, tree) returns some(map)
+      and page_reply(page_request, tree) returns some(page)
+      and sharing_for(map_request, tree).shares.get(index) is some(homes)
+      and record_in(map, index) == asked_page_in(page_request).marker {
+    zoomed = asked_in(page_request).zoomed_to_box_in(page)
+    zoomed.refusal() is none and every home in homes { zoomed.wants(home) }
+  }
+
+  same_map(map_request, page_request)
+  page_opens_marker_of_map(map_request, page_request, tree)
+  if map_reply(map_request, tree) returns some(map)
+      and page_reply(page_request, tree) returns some(page)
+      and sharing_for(map_request, tree).shares.get(index) is some(homes)
+      and record_in(map, index) == asked_page_in(page_request).marker {
+    shares_are_wanted(
+      sharing_for(map_request, tree),
+      map,
+      asked_in(map_request),
+      tree.homes(),
+      index,
+    )
+    prove asked_page_in(page_request).is_answered_by(page, homes)
+    wire.zooming_loses_no_home(asked_in(page_request), page, homes)
+  }
 }
 
 // Of two requests that differ only in their byte limits, the one with the smaller limit gets the

@@ -1,4 +1,4 @@
-// Why what's proved of a page and its box holds of their bytes, in the words of wire.stet.
+// Why what's proved of a page and its box holds of their bytes, and of the map that they came from.
 part of answer
 
 proof fn box_in_bytes(reply: [u8], asked: Asked, bounds: Bounds, homes: [Home], view: View) {
@@ -28,4 +28,28 @@ proof fn page_in_bytes(
   page_is_run(page, homes, ordered, paging)
   prove page.skipped == homes.count(home => asked.goes_past(home))
   prove page.skipped == ordered.count(home => asked.goes_past(home))
+}
+
+proof fn same_map(map_request: [u8], page_request: [u8]) {
+  require is_request(map_request) and is_page_request(page_request)
+  require map_request[8..] == page_request[8..42]
+  claim identical(asked_in(map_request), Asked {
+    ..asked_in(page_request),
+    id: asked_in(map_request).id,
+  })
+}
+
+proof fn shares_are_wanted(
+  sharing: Sharing,
+  map: [u8],
+  asked: Asked,
+  listings: [Home],
+  index: Int,
+) {
+  require sharing.explains(map, asked, listings) and 0 <= index < sharing.shares.size
+  claim every home in sharing.shares[index] { asked.wants(home) }
+
+  prove every home in sharing.shares[index] {
+    sharing.shares.sum(share => share.count_of(home)) >= sharing.shares[index].count_of(home)
+  }
 }

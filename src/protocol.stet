@@ -234,7 +234,27 @@ pub fn PageRequest.paging(self) -> Paging fails Refusal {
   }
 }
 
-pub fn PageRequest.names(self, marker: Marker) -> Bool { encode_marker(marker) == @marker }
+pub spec fn spells_marker(record: [u8], marker: Marker) -> Bool {
+  record.size == 21 and describes(record, marker.homes()) and is_at(record, marker.anchor())
+}
+
+pub proof fn one_spelling(a: [u8], b: [u8], marker: Marker) {
+  require spells_marker(a, marker)
+  claim spells_marker(b, marker) == (a == b)
+
+  if spells_marker(b, marker) {
+    prove a.get(0) == b.get(0) and a.be32(1) == b.be32(1) and a.be32(5) == b.be32(5)
+    prove a.be32(9) == b.be32(9) and a.be32(13) == b.be32(13) and a.be32(17) == b.be32(17)
+  }
+}
+
+pub fn PageRequest.names(self, marker: Marker) -> Bool {
+  claim result == spells_marker(@marker, marker)
+
+  record = encode_marker(marker)
+  proof one_spelling(record, @marker, marker)
+  record == @marker
+}
 
 fn begin_reply(tag: [u8], id: u32, status: u8) -> List<u8> {
   var bytes = copy tag
