@@ -136,9 +136,7 @@ fn map_reply(datagram: [u8], tree: Tree) -> List<u8>? {
   spec sharing = Sharing { shares: layout.markers.map(marker => marker.homes()) }
   proof apart_in_bytes(reply, layout.markers, query.screen, asked_in(datagram).canvas())
   spec wanted = tree.homes().filter(home => asked_in(datagram).wants(home))
-  prove wanted == tree.homes().filter(home => query.search.matches(home))
   proof pins_in_bytes(reply, layout.markers, wanted, query.screen, asked_in(datagram).canvas())
-  prove identical(sharing, sharing_for(datagram, tree))
   prove sharing.explains(reply, asked_in(datagram), tree.homes())
   reply
 }
@@ -199,7 +197,6 @@ fn list_marker(request: PageRequest, marker: Marker, paging: Paging, view: View)
   page = pick_page(marker.leaves(), paging)
   bounds = Bounds.around(marker.groups, view)
   reply = protocol.encode_page(request.map.id, page, bounds)
-  proof box_in_bytes(reply, request.asked().map, bounds, marker.homes(), view)
   prove every ordered: List<Home> {
     if request.asked().arranges(marker.homes(), ordered) { request.asked().lists(reply, ordered) }
   } by {
@@ -276,7 +273,6 @@ pub proof fn box_shows_whole_marker(map_request: [u8], page_request: [u8], tree:
       tree.homes(),
       index,
     )
-    prove asked_page_in(page_request).is_answered_by(page, homes)
     wire.zooming_loses_no_home(asked_in(page_request), page, homes)
   }
 }

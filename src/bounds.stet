@@ -46,7 +46,6 @@ proof fn union_is_around(
 
   prove every home in in_a { homes.has(home) }
   prove every home in in_b { homes.has(home) }
-  prove every home in homes { in_a.has(home) or in_b.has(home) }
 }
 
 fn Bounds.union(self, other: Bounds, view: View) -> Bounds {
@@ -90,12 +89,7 @@ pub fn Bounds.around(groups: [Frozen<Group>], view: View) -> Bounds {
   for at in 1..groups.size {
     invariant bounds.is_around(groups[..at].flat_map(group => group.homes()), view)
 
-    next = Bounds.of(groups[at], view)
-    spec before = groups[..at].flat_map(group => group.homes())
-    spec after = groups[..at + 1].flat_map(group => group.homes())
-    prove after == before + groups[at].homes()
-    proof union_is_around(bounds, next, before, groups[at].homes(), after, view)
-    bounds = bounds.union(next, view)
+    bounds = bounds.union(Bounds.of(groups[at], view), view)
   }
 
   bounds

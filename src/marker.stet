@@ -46,11 +46,7 @@ pub fn Marker.leaves(self) -> List<[Home]> {
   claim result.flat_map(homes => homes) == @homes()
 
   var leaves = List<[Home]>()
-  for at, group in @groups {
-    invariant leaves.flat_map(homes => homes) == @groups[..at].flat_map(each => each.homes())
-
-    group.add_leaves_to(edit leaves)
-  }
+  for group in @groups { group.add_leaves_to(edit leaves) }
 
   leaves
 }

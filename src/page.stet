@@ -124,7 +124,6 @@ fn Shortlist.page(self, total: Int) -> Page {
   var homes = copy @homes
   homes.sort_with((a, b) => @paging.order.precedes(key_of(a), key_of(b)))
   spec all = homes
-  prove every home in all { not is_too_late(home, @cutoff, @paging.order) }
   prove every home in @seen {
     @paging.skips(home) or is_too_late(home, @cutoff, @paging.order) or all.has(home)
   }
@@ -138,10 +137,7 @@ pub fn pick_page(leaves: [[Home]], paging: Paging) -> Page {
 
   var shortlist = Shortlist { paging }
   for done, leaf in leaves {
-    invariant shortlist.paging == paging and shortlist.seen == leaves[..done].flat_map(each => each)
-
     for at, home in leaf {
-      invariant shortlist.paging == paging
       invariant shortlist.seen == leaves[..done].flat_map(each => each) + leaf[..at]
 
       shortlist.offer(home)

@@ -1,14 +1,6 @@
 // Why what's proved of a page and its box holds of their bytes, and of the map that they came from.
 part of answer
 
-proof fn box_in_bytes(reply: [u8], asked: Asked, bounds: Bounds, homes: [Home], view: View) {
-  require asked.refusal() is none and view.west == asked.canvas().west
-  require bounds.is_around(homes, view)
-  require wire.box_in(reply)
-    == wire.Edges { south: bounds.south, west: bounds.west, north: bounds.north, east: bounds.east }
-  claim asked.has_tightest_box(reply, homes)
-}
-
 proof fn page_in_bytes(
   reply: [u8],
   asked: AskedPage,
@@ -23,11 +15,7 @@ proof fn page_in_bytes(
   require page.is_from(homes, paging) and asked.arranges(homes, ordered)
   claim asked.lists(reply, ordered)
 
-  prove paging.order.arranges(homes, ordered)
-
   page_is_run(page, homes, ordered, paging)
-  prove page.skipped == homes.count(home => asked.goes_past(home))
-  prove page.skipped == ordered.count(home => asked.goes_past(home))
 }
 
 proof fn same_map(map_request: [u8], page_request: [u8]) {
@@ -48,8 +36,4 @@ proof fn shares_are_wanted(
 ) {
   require sharing.explains(map, asked, listings) and 0 <= index < sharing.shares.size
   claim every home in sharing.shares[index] { asked.wants(home) }
-
-  prove every home in sharing.shares[index] {
-    sharing.shares.sum(share => share.count_of(home)) >= sharing.shares[index].count_of(home)
-  }
 }

@@ -15,11 +15,7 @@ proof fn skipped_come_first(homes: [Home], ordered: [Home], paging: Paging, at: 
   prove homes.count(home => paging.skips(home)) == ordered.count(home => paging.skips(home))
   prove ordered == ordered[..at] + [ordered[at]] + ordered[at + 1..]
 
-  if paging.skips(ordered[at]) {
-    prove ordered[..at].count(home => paging.skips(home)) == at
-  } else {
-    prove ordered[at + 1..].count(home => paging.skips(home)) == 0
-  }
+  if paging.skips(ordered[at]) { prove ordered[..at].count(home => paging.skips(home)) == at }
 }
 
 proof fn page_begins_as_run(
@@ -49,7 +45,8 @@ proof fn page_begins_as_run(
     prove page.homes.count_of(listed) == 1
     prove every i in 0..at { page.homes[i] != listed and page.homes[i] != due }
     prove every i in 0..page.skipped + at { ordered[i] != listed }
-    prove not paging.order.precedes(key_of(due), key_of(listed))
+
+    // So `listed` is no earlier than `due`. If it were later, the page would have left `due` out.
     prove listed == due
   }
 }

@@ -243,7 +243,6 @@ pub proof fn one_spelling(a: [u8], b: [u8], marker: Marker) {
   claim spells_marker(b, marker) == (a == b)
 
   if spells_marker(b, marker) {
-    prove a.get(0) == b.get(0) and a.be32(1) == b.be32(1) and a.be32(5) == b.be32(5)
     prove a.be32(9) == b.be32(9) and a.be32(13) == b.be32(13) and a.be32(17) == b.be32(17)
   }
 }

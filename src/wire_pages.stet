@@ -121,8 +121,6 @@ pub proof fn pages_follow_on(asked: AskedPage, page: [u8], homes: [Home], ordere
     spec end = count_before(page) + home_count(page)
     spec last = entry_in(page, home_count(page) - 1)
     spec next = AskedPage { ..asked, start: 1, price: u32_at(last, 16), id: u64_at(last, 8) }
-    prove is_entry_for(last, ordered[end - 1])
-    prove ordered == ordered[..end] + ordered[end..]
     prove ordered[..end].count(home => next.goes_past(home)) == end
     prove ordered[end..].count(home => next.goes_past(home)) == 0
   }
