@@ -99,13 +99,13 @@ The server keeps nothing between requests, so any server with the same listings 
 | 6 | Refused: the order or the start is above 1 |
 | 7 | Refused: on today's listings, the map has no marker with exactly those bytes. Fetch the map again |
 
-- The lowest status that applies wins, among the refusals.
+- If several refusals apply, the one with the lowest status is sent.
 - The homes are those that this map counts in the marker, including any that were merged into it. A page holds as many as fit its limit and one datagram, and past the last home it's empty.
 - The box is the tightest around all the marker's homes, on every page, and can be sent as a map's view. Its west and east are the longitudes, as listed, of the first and last homes going east across the view. Where 180 and -180 are one place in that view, 180 comes first.
 
 ## What's proved, and what's tested
 
-These are proved of the bytes of a reply, given the bytes of its request, for any listings. They cover each request whose handling finishes without a panic.
+These are proved of the bytes of a map, given the bytes of its request, for any listings. They cover each request whose handling finishes without a panic.
 - Each home that's in view and passes the filters is counted in exactly one marker, and no other home is counted. The total is the number of those homes.
 - A pin gives its home's place, id and price. A cluster gives the place of one of its homes, their number, and their lowest and highest price.
 - A reply is never larger than the request's byte limit, or than one datagram.
@@ -114,34 +114,46 @@ These are proved of the bytes of a reply, given the bytes of its request, for an
 - A reply has status 0 if there's room for another marker. With that status, a home that overlaps no other has its own pin.
 - A request is refused just when the table above says, with that status, and every other is answered. A reply repeats the request's id, and holds as many markers as it says. A datagram that isn't a request gets nothing.
 
+These are proved of the bytes of a page, in the same way.
+- A page is never larger than its own byte limit, or than one datagram.
+- A request is refused just when its table says, with the lowest status that applies, and every other is answered.
+- A page lists homes that its map counts in that marker, and no others. It starts where it was asked to, has as many of the next homes in order as fit, and rightly says how many come before and whether more follow.
+- Going on after a page's last home starts just where that page ended, so pages that are read in turn list each home once.
+- The box is the tightest around the marker's homes, going east across the view. A map of it with the same filters is answered, and includes them all.
+
 It's also proved that the server sends nothing but those replies, each from one version of the listings, and that handling a request sends one at most, to its sender. A datagram is only taken up if its sender is allowed, which with no `--allow` means just 127.0.0.0/8 and ::1. Handling a request never writes to the log, unless it panics. Listings that have been accepted have no repeated id, and building the tree loses or repeats none of them.
 
 A marker is proved to be at the spot that's reached by going to the larger half of its group, again and again, with only matching homes counted. Homes that were merged into it from other groups don't move it.
 
 Where those proofs stop:
 - **Web Mercator's formula is only tested.** The two claims about overlap work out pixels for themselves, but share the server's `northing`, which turns a latitude into a distance up the map. The one about pins also takes it as given that `northing` never falls as the latitude rises. `stet run slow/every_latitude.stet` checks that at every latitude, and the gate checks a sample.
+- **The claims about a page's order are for listings with no repeated id,** which are the only ones that the server accepts.
+- **One step of picking a page is checked on every call.** A library function says where to cut a long shortlist of homes. If that would leave too few, the request panics, and no wrong page is sent.
 - **They don't say that a reply is sent.** That a request ends, without a panic and in time, is only tested. Indexes and arithmetic that aren't proved safe are checked at run time, where a failure ends only that request.
 
 The rest is only tested:
 - Reading the CSV's values.
 - Which homes share a cluster: that the most spread-out group opens first, that only overlapping markers are merged, and that full detail leaves no home far from a marker. The search for the nearest marker to merge into is proved, but not the use of its answer.
 - Where a group of more than 64 listings is cut, and that a tie there goes to the lower half. Both are compared with a plain model.
-- That the order of the file's rows never changes a reply.
+- That the order of the file's rows never changes a map or a page.
+- That a page of a million-home cluster takes at most twice as long as a filtered map of them all.
 - That a higher limit keeps every marker's place, and that status 1 means there really are more markers.
 - That each datagram is handled just once, and as it arrived.
 - That a request is dropped after two seconds, both in a simulation and by freezing the built server, and that an overload leaves no backlog.
 - That it takes up 4,096 requests at once and no more, which bounds its memory in a flood.
 - That drops are logged in a line a second at most, and that the lines add up.
-- The socket, the networks in `--allow`, reloads (even during startup) and shutdown. test/million_homes.py checks the built server against a plain scan of a million homes, and floods it.
+- The socket, the networks in `--allow`, reloads (even during startup) and shutdown. test/million_homes.py checks the built server's maps and pages against a plain scan of a million homes, and floods it.
 
 ## Speed
 
-With a million homes on four cores, it starts in under a second and holds about 60 MB, or 240 MB during a reload. A reply takes about 0.2 ms with no filters, 2 ms for a filtered city of 70,000 homes, and 30 ms for a filtered view of them all. The worst request found, for a map one pixel wide with one-pixel markers, takes a second and 160 MB.
+With a million homes on four cores, it starts in under a second and holds about 60 MB, or 240 MB during a reload. A map takes about 0.2 ms with no filters, 2 ms for a filtered city of 70,000 homes, and 30 ms for a filtered view of them all. The worst request found, for a map one pixel wide with one-pixel markers, takes a second and 160 MB.
+
+A page lays out its map again, and then reads each of the marker's homes once. For a cluster of all million homes, that adds 3 to 15 ms to the map's time, wherever the page starts.
 
 Requests share the cores, so about 100 filtered views of all million homes in a second are an overload, and so are 5 of the worst request. Quick requests then wait too, and any that take two seconds are dropped. The log says how many, once a second.
 
 ## The code
 
-In src/, main.stet has the socket and the flags, and answer.stet takes a datagram to its reply. On the way, protocol.stet reads and writes the bytes, tree.stet selects the matching homes, and layout.stet chooses the markers. drops.stet logs the requests that ran out of time.
+In src/, main.stet has the socket and the flags, and answer.stet takes a datagram to its reply. On the way, protocol.stet reads and writes the bytes, tree.stet selects the matching homes, and layout.stet chooses the markers. To open one, page.stet picks its homes and bounds.stet finds their box. drops.stet logs the requests that ran out of time.
 
-The claims that a client relies on are in answer.stet. They're written in the terms of wire.stet and canvas.stet, which restate the protocol and the screen apart from the code, so a change to the protocol goes in both. anchor.stet restates where a cluster is drawn. pins.stet and limits.stet hold just proofs.
+The claims that a client relies on are in answer.stet. They're written in the terms of wire.stet, wire_pages.stet and canvas.stet, which restate the protocol and the screen apart from the code, so a change to the protocol goes in both. anchor.stet restates where a cluster is drawn. pins.stet, limits.stet, page_order.stet and page_bytes.stet hold just proofs.
