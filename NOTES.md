@@ -1,12 +1,12 @@
 # Notes
 
 ## Open questions about the spec
-None.
+- **What's the price range of a cluster that has homes with no price?** The ticket on prices on request doesn't say. Counting them as 0 would show "from 0", which is the false bargain that it complains of, and would break rule 2. So the range is of the homes that have a price, and is 0 to 0 if none has. The site has to show 0 to 0 as "price on request", and can't tell from any other range that a cluster has such homes.
 
 ## Rules that must always hold
 A *marker* is a pin or a cluster.
 1. Every home in view that passes my filters is counted in exactly one marker, and no other home is counted.
-2. A cluster's price range runs from its cheapest home to its dearest. A home that I filtered out never stretches it.
+2. A cluster's price range runs from its cheapest home to its dearest. A home that I filtered out, or that has no price, never stretches it.
 3. A map is one datagram, and is never larger than the byte limit that I sent.
 4. A smaller byte limit never changes a map's total, and never gives me more markers.
 5. No two markers overlap on my screen.
@@ -17,6 +17,8 @@ A *marker* is a pin or a cluster.
 10. A marker's pages, read in turn, list each home that's counted in it exactly once, in order, and no other.
 11. A page is one datagram, and is never larger than its own byte limit.
 12. A map of a marker's box, with the same filters, includes every home of the marker.
+13. A home with no price is on my map when I set no price filter, if its place and bedrooms match. It's never there when I set one.
+14. A marker's homes with no price come after all those that have one, in either order.
 
 ## Other rules
 - A cluster is drawn at one of its own homes, and not at their average, so it's never in a lake. The spot is found by going to the half that has more matching homes, again and again, until one spot is left. Each home of a tower counts. A tie goes to the half with the lower longitudes or latitudes, whichever the cut divides.
@@ -32,7 +34,7 @@ A *marker* is a pin or a cluster.
 - Longitudes 180 and -180 are one meridian, so a view that ends at either has the homes listed at both. A marker gives its home's longitude as it's listed. A view of the whole world draws 180 at its right edge, and -180 at its left.
 - A marker's box follows my view, and isn't the shortest way around the globe. In a view of the whole world, homes at 179 and -179 have a box from -179 to 179. In any other view, a box can begin at 180 or end at -180.
 - A marker is known only by its 21 bytes. If a reload changes its homes and leaves those the same, its pages go on with the new homes, after the price and id that I send.
-- A price is a whole number up to 4,294,967,295, in one currency. Bedrooms are a whole number up to 255. Every home needs both.
+- A price is a whole number from 1 to 4,294,967,295, in one currency. Any way of writing 0, such as `0.0`, means that it's on request. A tab isn't a space, so a price of just a tab rejects the file. Bedrooms are a whole number up to 255, and every home needs them.
 - The CSV has to be UTF-8, and can't repeat a column's name. Its columns may be in any order, and others are ignored. Its coordinates are rounded to seven decimal places.
 - A SIGHUP that arrives while the server is starting makes it read the listings again once it's listening.
 - One reply never mixes the listings from before and after a reload.
