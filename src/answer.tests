@@ -1,6 +1,6 @@
 import random
 import ./client { Listing, Mark, Opening, decode, decode_page, refusal }
-import ./home { Home, Latitude, Longitude }
+import ./home { Home, Latitude, Longitude, Price }
 import ./samples { Level, SampleHome, homes_from }
 import ./towns { Region }
 
@@ -10,7 +10,7 @@ fn square_of_homes(side: Size) -> Tree {
     id: u64(i),
     latitude: Latitude(i / side * 10_000_000),
     longitude: Longitude(i % side * 10_000_000),
-    price: u32(i),
+    price: Price.of(i),
     bedrooms: 1,
   }))
 }
@@ -95,7 +95,7 @@ test "in a wide view across the 180th meridian, the more spread-out pair is open
 
 fn wanted_homes(region: Region) -> List<Home> {
   region.homes.filter(home => {
-    region.query.wants((home.latitude, home.longitude), home.price, home.bedrooms)
+    region.query.wants((home.latitude, home.longitude), home.price else 0, home.bedrooms)
   })
 }
 
@@ -115,7 +115,7 @@ test "at any zoom, markers are at wanted homes and apart, and a lone home has it
   for i, is_alone in region.query.are_alone(homes_at) {
     Home { id, latitude, longitude, price, .. } = wanted[i]
     if is_alone {
-      expect summary.marks.has(:pin(latitude, longitude, id, price))
+      expect summary.marks.has(:pin(latitude, longitude, id, price else 0))
     }
   }
 }
@@ -209,7 +209,7 @@ fn homes_in_towns(edit rng: random.Rng) -> List<Home> {
       id: u64(i),
       latitude: Latitude(latitude * 10_000_000 + rng.below(reach)),
       longitude: Longitude(longitude * 10_000_000 + rng.below(reach)),
-      price: u32(rng.below(1_000_000)),
+      price: if i % 7 == 0 { none } else { Price.of(rng.below(1_000_000)) },
       bedrooms: u8(rng.below(6)),
     }
   })
@@ -309,11 +309,11 @@ fn read_pages(first: Opening, tree: Tree, shuffled: Tree) -> List<Listing> {
 }
 
 fn expect_described(homes: [Listing], mark: Mark) {
-  prices = homes.map(home => home.price).sorted()
+  prices = homes.map(home => home.price).filter(price => price > 0)
   expect homes.size == mark.count() and homes.any(home => home.place == mark.place())
   match mark {
-    :pin(_, _, id, price) => expect homes[0].id == id and prices == [price]
-    :cluster(_, _, _, low, high) => expect prices.first() == low and prices.last() == high
+    :pin(_, _, id, price) => expect homes[0].id == id and homes[0].price == price
+    :cluster(_, _, _, low, high) => expect (low, high) == (prices.min() else 0, prices.max() else 0)
   }
 }
 
@@ -336,7 +336,7 @@ fn expect_each_home_listed_once(region: Region, leaf_size: Size, order: u8, byte
   expect listed.sorted_by(home => home.id) == wanted_homes(region).map(home => Listing {
     place: (home.latitude, home.longitude),
     id: home.id,
-    price: home.price,
+    price: home.price else 0,
     bedrooms: home.bedrooms,
   })
 }
@@ -359,7 +359,7 @@ fn towns_and_tower() -> List<Home> {
     id: u64(2000 + i),
     latitude: 515_000_000,
     longitude: -1_000_000,
-    price: u32(rng.below(100) * 10_000),
+    price: Price.of(rng.below(100) * 10_000),
     bedrooms: u8(rng.below(6)),
   })
 }

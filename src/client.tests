@@ -42,10 +42,12 @@ pub fn Query.east_of_edge(self, longitude: Int) -> Int {
   if distance < 0 { distance + to_units(360.0) } else { distance }
 }
 
+// A price of 0 is on request.
 pub fn Query.wants(self, place: Place, price: u32, bedrooms: u8) -> Bool {
   to_units(@south) <= place.0 <= to_units(@north)
     and @east_of_edge(place.1) <= @east_of_edge(to_units(@east))
     and @min_price <= price <= @max_price
+    and (price > 0 or @max_price == 4_294_967_295)
     and @min_bedrooms <= bedrooms <= @max_bedrooms
 }
 

@@ -16,20 +16,39 @@ pub fn Range.union(self, other: Range) -> Range {
   Range { low: min(@low, other.low), high: max(@high, other.high) }
 }
 
-// Whether this runs from the price of the cheapest of the homes to that of the dearest.
-pub spec fn Range.is_price_range_of(self, homes: [Home]) -> Bool {
-  (every home in homes { @low <= home.price <= @high })
-    and (any home in homes { home.price == @low })
-    and (any home in homes { home.price == @high })
+// Homes that are all on request have no range of prices.
+pub fn union_of_prices(a: Range?, b: Range?) -> Range? {
+  first = a else return b
+  second = b else return a
+  first.union(second)
 }
 
-pub data Extent { latitudes: Range, longitudes: Range, prices: Range, bedrooms: Range }
+// Whether `prices` runs from the cheapest of the homes that have a price to the dearest, or is none
+// because no home has one.
+pub spec fn is_price_range_of(prices: Range?, homes: [Home]) -> Bool {
+  Range { low, high } = prices else return every home in homes { home.price is none }
+  (every home in homes { home.price is not some(price) or low <= price <= high })
+    and (any home in homes { home.price is some(price) and price == low })
+    and (any home in homes { home.price is some(price) and price == high })
+}
+
+pub data Extent {
+  latitudes: Range,
+  longitudes: Range,
+  prices: Range?,  // of the homes that have one
+  has_unpriced: Bool,
+  bedrooms: Range,
+}
 
 pub spec fn Extent.holds(self, home: Home) -> Bool {
   @latitudes.has(home.latitude)
     and @longitudes.has(home.longitude)
-    and @prices.has(home.price)
     and @bedrooms.has(home.bedrooms)
+    and if home.price is some(price) {
+      @prices is some(prices) and prices.has(price)
+    } else {
+      @has_unpriced
+    }
 }
 
 // Whether each edge of the map's box is at the outermost of the homes.
@@ -52,7 +71,8 @@ pub fn Extent.at(home: Home) -> Extent {
   Extent {
     latitudes: Range.at(home.latitude),
     longitudes: Range.at(home.longitude),
-    prices: Range.at(home.price),
+    prices: home.price.map(price => Range.at(price)),
+    has_unpriced: home.price is none,
     bedrooms: Range.at(home.bedrooms),
   }
 }
@@ -61,7 +81,8 @@ pub fn Extent.union(self, other: Extent) -> Extent {
   Extent {
     latitudes: @latitudes.union(other.latitudes),
     longitudes: @longitudes.union(other.longitudes),
-    prices: @prices.union(other.prices),
+    prices: union_of_prices(@prices, other.prices),
+    has_unpriced: @has_unpriced or other.has_unpriced,
     bedrooms: @bedrooms.union(other.bedrooms),
   }
 }
@@ -69,7 +90,7 @@ pub fn Extent.union(self, other: Extent) -> Extent {
 pub fn Extent.of(homes: [Home]) -> Extent {
   require not homes.is_empty()
   claim every home in homes { result.holds(home) }
-  claim result.prices.is_price_range_of(homes) and result.is_on_globe()
+  claim is_price_range_of(result.prices, homes) and result.is_on_globe()
   claim result.is_box_around(homes)
 
   var extent = Extent.at(homes[0])

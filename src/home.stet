@@ -7,4 +7,12 @@ pub const units_per_degree = 10_000_000
 pub type Latitude = i32 where -900_000_000 <= it <= 900_000_000
 pub type Longitude = i32 where -1_800_000_000 <= it <= 1_800_000_000
 
-pub data Home { id: u64, latitude: Latitude, longitude: Longitude, price: u32, bedrooms: u8 }
+pub type Price = u32 where it >= 1
+
+pub data Home {
+  id: u64,
+  latitude: Latitude,
+  longitude: Longitude,
+  price: Price?,  // none if it's on request
+  bedrooms: u8,
+}

@@ -128,9 +128,10 @@ test "markers count the matching homes, show only their prices, and don't overla
   matching = scene.matching()
   expect markers.size <= limit and markers.sum(marker => marker.count()) == matching.size
   for i, marker in markers {
-    expect matching.has(marker.anchor()) and marker.prices().has(marker.anchor().price)
-    expect matching.any(home => home.price == marker.prices().low)
-    expect matching.any(home => home.price == marker.prices().high)
+    homes = marker.leaves().flat_map(leaf => copy leaf)
+    prices = homes.filter_map(home => home.price).map(price => Int(price))
+    expect homes.has(marker.anchor()) and homes.all(home => matching.has(home))
+    expect marker.prices()?.low == prices.min() and marker.prices()?.high == prices.max()
     expect not markers[..i].any(other => scene.would_overlap(marker.anchor(), other.anchor()))
   }
 }

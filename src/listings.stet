@@ -1,7 +1,7 @@
 // Reads the listings from CSV. One bad row rejects the whole file, since skipping it would quietly
 // leave a home off the map.
 import csv
-import ./home { Home, Latitude, Longitude, units_per_degree }
+import ./home { Home, Latitude, Longitude, Price, units_per_degree }
 
 type LatitudeDegrees = F64 where -90.0 <= it <= 90.0, "must be from -90 to 90"
 type LongitudeDegrees = F64 where -180.0 <= it <= 180.0, "must be from -180 to 180"
@@ -55,7 +55,7 @@ pub fn parse(text: Str) -> List<Home> {
       id: row.id,
       latitude: Latitude(to_units(row.latitude)),
       longitude: Longitude(to_units(row.longitude)),
-      price: row.price,
+      price: Price.of(row.price),
       bedrooms: row.bedrooms,
     })
   }

@@ -325,6 +325,62 @@ test "a sender outside the allowed networks gets no page" {
   with_listings(tower_file, ["--allow", network], () => { expect send(pin.bytes()).size == size })
 }
 
+// Homes 2 and 3 have no price.
+const on_request_file = """
+  id,latitude,longitude,price,bedrooms
+  1,47.6,-122.3,500000,2
+  2,51.5,-0.1,0,4
+  3,-33.9,151.2,0,3
+  4,35.7,139.7,1,1
+  """
+
+fn with_on_request(scenario: fn()) { with_listings(on_request_file, [], scenario) }
+
+// The id and price of each of a map's markers, which all have to be pins.
+fn pins_on(map: Query) -> List<(u64, u32)> {
+  ask(map).marks
+    .map(mark => {
+      :pin(_, _, id, price) = mark else panic("the homes are far apart")
+      (id, price)
+    })
+    .sorted()
+}
+
+test "with no price filter, a home with no price has a pin, with a price of 0" {
+  with_on_request(() => {
+    expect send(world.bytes()).size == 99 and ask(world).status == 0 and ask(world).total == 4
+    expect pins_on(world) == [(1, 500_000), (2, 0), (3, 0), (4, 1)]
+  })
+}
+
+test "any price filter leaves out a home with no price, even one that starts at 0" {
+  with_on_request(() => {
+    expect pins_on(Query { ..world, max_price: 4_294_967_294 }) == [(1, 500_000), (4, 1)]
+    expect pins_on(Query { ..world, min_price: 1 }) == [(1, 500_000), (4, 1)]
+    expect pins_on(Query { ..world, max_price: 300_000 }) == [(4, 1)]
+
+    nothing = send(Query { ..world, max_price: 0 }.bytes())
+    expect nothing.size == 15 and decode(nothing).status == 0 and decode(nothing).total == 0
+  })
+}
+
+test "the view and the bedroom filter apply to a home with no price" {
+  with_on_request(() => {
+    expect pins_on(Query { ..world, min_bedrooms: 3 }) == [(2, 0), (3, 0)]
+    expect ask(Query { ..world, min_bedrooms: 3, max_price: 900_000 }).total == 0
+    expect pins_on(Query { ..world, south: 50.0, west: -1.0, north: 52.0, east: 1.0 }) == [(2, 0)]
+  })
+}
+
+test "a cluster's range is of the homes that have a price, or 0 to 0 if none has" {
+  with_on_request(() => {
+    map = Query { ..world, byte_limit: 36 }
+    expect ask(map).marks is [:cluster(_, _, 4, 1, 500_000)]
+    expect ask(Query { ..map, min_bedrooms: 2 }).marks is [:cluster(_, _, 3, 500_000, 500_000)]
+    expect ask(Query { ..map, min_bedrooms: 3 }).marks is [:cluster(_, _, 2, 0, 0)]
+  })
+}
+
 test "the server doesn't start without good listings" {
   scenarios.run(main, autostart: false, files: [("bad.csv", "{one_home}oops\n")], () => {
     result = run_command("--listen 127.0.0.1:8090 --listings {each("bad.csv", "missing.csv")}")

@@ -1,6 +1,6 @@
 // A pin or a cluster: some groups of homes that are drawn as one.
 import ./canvas { Canvas, place_of }
-import ./extent { Range }
+import ./extent { Range, is_price_range_of, union_of_prices }
 import ./home { Home }
 import ./tree { Group }
 
@@ -51,25 +51,15 @@ pub fn Marker.leaves(self) -> List<[Home]> {
   leaves
 }
 
-pub fn Marker.prices(self) -> Range {
-  claim result.is_price_range_of(@homes())
+// Returns none if no home has a price.
+pub fn Marker.prices(self) -> Range? {
+  claim is_price_range_of(result, @homes())
 
-  var prices = @groups[0].extent.prices
+  var prices: Range? = none
   for at, group in @groups {
-    // The range covers each group so far, and each of its ends comes from a group.
-    invariant every earlier in @groups[..at] { prices.covers(earlier.extent.prices) }
-    invariant any cheapest in @groups { cheapest.extent.prices.low == prices.low }
-    invariant any dearest in @groups { dearest.extent.prices.high == prices.high }
+    invariant is_price_range_of(prices, @groups[..at].flat_map(earlier => earlier.homes()))
 
-    prices = prices.union(group.extent.prices)
-  }
-
-  prove any group in @groups {
-    any home in group.homes() { home.price == prices.low and @homes().has(home) }
-  }
-
-  prove any group in @groups {
-    any home in group.homes() { home.price == prices.high and @homes().has(home) }
+    prices = union_of_prices(prices, group.extent.prices)
   }
 
   prices

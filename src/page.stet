@@ -8,7 +8,7 @@ import ./home { Home }
 // What homes are put in order by. A request's key needn't be a listing's.
 pub data Key { price: u32, id: u64 }
 
-fn key_of(home: Home) -> Key { Key { price: home.price, id: home.id } }
+fn key_of(home: Home) -> Key { Key { price: home.price else 0, id: home.id } }
 
 pub type Order = cheapest_first | dearest_first
 

@@ -1,4 +1,5 @@
 import random
+import ./home { Price }
 import ./samples { Level }
 
 // A plain model of the order. A lower rank comes first.
@@ -11,9 +12,9 @@ fn expect_as_modeled(homes: [Home], leaf_size: Size, paging: Paging) {
   following = homes
     .filter(
       home => after is not some(key)
-        or rank(key.price, key.id, order) < rank(home.price, home.id, order)
+        or rank(key.price, key.id, order) < rank(home.price else 0, home.id, order)
     )
-    .sorted_by(home => rank(home.price, home.id, order))
+    .sorted_by(home => rank(home.price else 0, home.id, order))
   expect pick_page(homes.chunks(leaf_size).list(), paging) == Page {
     skipped: homes.size - following.size,
     homes: following.first_items(max_homes),
@@ -22,7 +23,7 @@ fn expect_as_modeled(homes: [Home], leaf_size: Size, paging: Paging) {
 }
 
 fn home_at(price: u32, id: u64) -> Home {
-  Home { id, latitude: 0, longitude: 0, price, bedrooms: 1 }
+  Home { id, latitude: 0, longitude: 0, price: Price.of(price), bedrooms: 1 }
 }
 
 test "a page is what sorting all the homes would give, with many ties or few" (

@@ -31,6 +31,9 @@ const status_has_more: u8 = 1
 const kind_pin: u8 = 0
 const kind_cluster: u8 = 1
 
+const price_on_request: u32 = 0
+const no_price_filter = Range { low: 0, high: u32.max_value() }
+
 pub table Refusal | status: u8 {
   bad_view        | 2
   bad_filter      | 3
@@ -128,8 +131,9 @@ pub fn Request.query(self) -> Query fails Refusal {
   if @prices.low > @prices.high or @bedrooms.low > @bedrooms.high { fail :bad_filter }
   screen = @screen(view) else fail :bad_screen
   if @byte_limit < header_size + marker_bytes { fail :limit_too_small }
+  prices: Range? = if @prices == no_price_filter { none } else { @prices }
   Query {
-    search: Search { view, prices: @prices, bedrooms: @bedrooms },
+    search: Search { view, prices, bedrooms: @bedrooms },
     screen,
     max_markers: (min(Int(@byte_limit), max_datagram_size) - header_size) / marker_bytes,
   }
@@ -279,9 +283,9 @@ fn encode_marker(marker: Marker) -> List<u8> {
   bytes.put_be32(u32.wrap(anchor.longitude))
   if count == 1 {
     bytes.put_be64(anchor.id)
-    bytes.put_be32(anchor.price)
+    bytes.put_be32(anchor.price else price_on_request)
   } else {
-    prices = marker.prices()
+    prices = marker.prices() else Range { low: price_on_request, high: price_on_request }
     bytes.put_be32(u32(count))
     bytes.put_be32(u32(prices.low))
     bytes.put_be32(u32(prices.high))
@@ -330,7 +334,7 @@ fn encode_home(home: Home) -> List<u8> {
   bytes.put_be32(u32.wrap(home.latitude))
   bytes.put_be32(u32.wrap(home.longitude))
   bytes.put_be64(home.id)
-  bytes.put_be32(home.price)
+  bytes.put_be32(home.price else price_on_request)
   bytes.push(home.bedrooms)
   bytes
 }

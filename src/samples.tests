@@ -1,7 +1,7 @@
 // Homes and searches for generated tests. They're drawn from few values, so that homes often share
 // a spot or a price, and lie right on the edge of a view or a filter.
 import ./extent { Range }
-import ./home { Home, Latitude, Longitude }
+import ./home { Home, Latitude, Longitude, Price }
 import ./search { Search, View }
 
 pub type Step = Int where -6 <= it <= 6
@@ -12,6 +12,7 @@ fn latitude_at(step: Step) -> Latitude { Latitude(step * 150_000_000) }
 
 fn longitude_at(step: Step) -> Longitude { Longitude(step * 300_000_000) }
 
+// A price of 0 is on request.
 pub data SampleHome { row: Step, column: Step, price: Level, bedrooms: Level }
 
 pub fn homes_from(samples: [SampleHome]) -> List<Home> {
@@ -19,7 +20,7 @@ pub fn homes_from(samples: [SampleHome]) -> List<Home> {
     id: u64(i),
     latitude: latitude_at(samples[i].row),
     longitude: longitude_at(samples[i].column),
-    price: samples[i].price,
+    price: Price.of(samples[i].price),
     bedrooms: samples[i].bedrooms,
   })
 }
@@ -47,7 +48,7 @@ pub fn SampleSearch.search(self) -> Search {
       north: latitude_at(max(a, b)),
       east: longitude_at(east),
     },
-    prices: range_between(@prices),
+    prices: @prices.map(ends => range_between(ends)),
     bedrooms: range_between(@bedrooms),
   }
 }

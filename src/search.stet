@@ -29,10 +29,30 @@ fn View.shows(self, home: Home) -> Bool {
     }
 }
 
-pub data Search { view: View, prices: Range, bedrooms: Range }
+pub data Search {
+  view: View,
+  prices: Range?,  // none if no price filter is set
+  bedrooms: Range,
+}
+
+// Any price filter leaves out a home whose price is on request.
+fn Search.allows_price_of(self, home: Home) -> Bool {
+  filter = @prices else return true
+  home.price is some(price) and filter.has(price)
+}
+
+fn Search.covers_prices_in(self, extent: Extent) -> Bool {
+  filter = @prices else return true
+  not extent.has_unpriced and extent.prices is some(prices) and filter.covers(prices)
+}
+
+fn Search.meets_prices_in(self, extent: Extent) -> Bool {
+  filter = @prices else return true
+  extent.prices is some(prices) and filter.meets(prices)
+}
 
 pub fn Search.matches(self, home: Home) -> Bool {
-  @view.shows(home) and @prices.has(home.price) and @bedrooms.has(home.bedrooms)
+  @view.shows(home) and @allows_price_of(home) and @bedrooms.has(home.bedrooms)
 }
 
 // How many of the homes within an extent match, as far as the extent alone can tell.
@@ -60,12 +80,12 @@ pub fn Search.judge(self, extent: Extent) -> Verdict {
 
   if covers_longitudes
       and latitudes.covers(extent.latitudes)
-      and @prices.covers(extent.prices)
+      and @covers_prices_in(extent)
       and @bedrooms.covers(extent.bedrooms) {
     :all_match
   } else if meets_longitudes
       and latitudes.meets(extent.latitudes)
-      and @prices.meets(extent.prices)
+      and @meets_prices_in(extent)
       and @bedrooms.meets(extent.bedrooms) {
     :unknown
   } else {

@@ -2,7 +2,7 @@
 // have homes that are a pixel short of overlapping, and chains of homes that each overlap the next.
 import random
 import ./client { Query }
-import ./home { Home, Latitude, Longitude }
+import ./home { Home, Latitude, Longitude, Price }
 
 const pole = 900_000_000
 const half_turn = 1_800_000_000
@@ -36,7 +36,7 @@ pub fn Region.from_seed(seed: u32) -> Region {
         id: u64(homes.size) * 0x0101_0101_0101_0101,
         latitude: to_latitude(within(edit rng, town_latitude, reach_north)),
         longitude: to_longitude(within(edit rng, town_longitude, reach_east)),
-        price: u32(rng.below(1 << 32)),
+        price: if rng.below(5) == 0 { none } else { Price.of(rng.below(1 << 32)) },
         bedrooms: u8(rng.below(6)),
       })
     }

@@ -1,7 +1,7 @@
 // The spatial tree. Each group of homes is cut in two across the middle of its longer side. Unlike
 // a cut at the median, that tends to fall between towns and not through them.
 import ./anchor { anchor_among, is_in_lower_half }
-import ./extent { Extent }
+import ./extent { Extent, is_price_range_of }
 import ./home { Home }
 import ./search { Search }
 
@@ -21,7 +21,7 @@ pub type Group {
 }
   claim @count == homes_in(@parts).size
   claim every home in homes_in(@parts) { @extent.holds(home) }
-  claim @extent.prices.is_price_range_of(homes_in(@parts))
+  claim is_price_range_of(@extent.prices, homes_in(@parts))
   claim @extent.is_on_globe()
   claim @extent.is_box_around(homes_in(@parts))
   claim anchor_in(@parts) is some(home) and homes_in(@parts).has(home)

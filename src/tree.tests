@@ -30,8 +30,10 @@ test "the tree selects what a scan would" (
 
   expect list_homes(group.value).sorted_by(home => home.id) == expected
   expect group.count == expected.size and expected.has(group.find_anchor())
-  expect group.extent.prices.low == expected.map(home => Int(home.price)).min()
-  expect group.extent.prices.high == expected.map(home => Int(home.price)).max()
+
+  prices = expected.filter_map(home => home.price).map(price => Int(price))
+  expect group.extent.prices?.low == prices.min() and group.extent.prices?.high == prices.max()
+  expect group.extent.has_unpriced == (prices.size < expected.size)
 }
 
 // A plain model of where one cluster of the matching homes is drawn. More listings than fit in a

@@ -4,7 +4,7 @@
 part wire_pages
 
 import ./canvas { Canvas, Place, place_of }
-import ./extent { Range }
+import ./extent { Range, is_price_range_of }
 import ./home { Home }
 
 const degree = 10_000_000
@@ -81,11 +81,22 @@ spec fn Asked.spans(self, longitude: Int) -> Bool {
     or @west <= longitude + 360 * degree <= end
 }
 
+// A home with no price is sent with a price of 0.
+pub spec fn sent_price(home: Home) -> Int { home.price else 0 }
+
+spec fn Asked.allows_price_of(self, home: Home) -> Bool {
+  if home.price is some(price) {
+    @min_price <= price <= @max_price
+  } else {
+    @min_price == 0 and @max_price == 4_294_967_295
+  }
+}
+
 // Whether the home is in view and passes the filters.
 pub spec fn Asked.wants(self, home: Home) -> Bool {
   @south <= home.latitude <= @north
     and @spans(home.longitude)
-    and @min_price <= home.price <= @max_price
+    and @allows_price_of(home)
     and @min_bedrooms <= home.bedrooms <= @max_bedrooms
 }
 
@@ -132,7 +143,8 @@ pub spec fn is_pin_for(record: [u8], home: Home) -> Bool {
   record.get(0) == 0
     and is_at(record, home)
     and record.be64(9) == home.id
-    and record.be32(17) == home.price
+    and record.be32(17) is some(price)
+    and price == sent_price(home)
 }
 
 // Whether a client that reads this record learns the truth about the marker's homes.
@@ -146,7 +158,7 @@ pub spec fn describes(record: [u8], homes: [Home]) -> Bool {
       and count == homes.size
       and record.be32(13) is some(low)
       and record.be32(17) is some(high)
-      and Range { low, high }.is_price_range_of(homes)
+      and is_price_range_of(if low == 0 and high == 0 { none } else { Range { low, high } }, homes)
   }
 }
 

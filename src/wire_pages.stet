@@ -52,13 +52,13 @@ spec fn AskedPage.puts_before(self, price: Int, id: Int, other_price: Int, other
 pub spec fn AskedPage.arranges(self, homes: [Home], ordered: [Home]) -> Bool {
   is_permutation(ordered, homes) and every j in 0..ordered.size {
     every i in 0..j {
-      @puts_before(ordered[i].price, ordered[i].id, ordered[j].price, ordered[j].id)
+      @puts_before(sent_price(ordered[i]), ordered[i].id, sent_price(ordered[j]), ordered[j].id)
     }
   }
 }
 
 pub spec fn AskedPage.goes_past(self, home: Home) -> Bool {
-  @start == 1 and not @puts_before(@price, @id, home.price, home.id)
+  @start == 1 and not @puts_before(@price, @id, sent_price(home), home.id)
 }
 
 pub spec fn count_before(page: [u8]) -> Int { u32_at(page, 9) }
@@ -75,7 +75,7 @@ pub spec fn is_entry_for(entry: [u8], home: Home) -> Bool {
   i32_at(entry, 0) == home.latitude
     and i32_at(entry, 4) == home.longitude
     and entry.be64(8) == home.id
-    and entry.be32(16) == home.price
+    and u32_at(entry, 16) == sent_price(home)
     and entry.get(20) == home.bedrooms
 }
 
