@@ -329,7 +329,7 @@ fn expect_each_home_listed_once(region: Region, leaf_size: Size, order: u8, byte
     homes = read_pages(Opening { map: region.query, mark, order, byte_limit }, tree, shuffled)
     expect_described(homes, mark)
     direction = if order == 0 { 1 } else { -1 }
-    expect homes.map(home => (direction * Int(home.price), home.id)).is_sorted()
+    expect homes.map(home => (home.price == 0, direction * Int(home.price), home.id)).is_sorted()
     listed.extend(homes)
   }
 

@@ -381,6 +381,40 @@ test "a cluster's range is of the homes that have a price, or 0 to 0 if none has
   })
 }
 
+const london_pin = Opening { map: world, mark: :pin(515_000_000, -1_000_000, 2, 0) }
+
+test "the pin of a home with no price opens, unless a price filter is set" {
+  with_on_request(() => {
+    opening = Opening { ..london_pin, order: each(0, 1) }
+    expect send(opening.bytes()).size == 52
+    expect open(opening) == Page {
+      id: 7,
+      status: 0,
+      before: 0,
+      box: (51.5, -0.1, 51.5, -0.1),
+      homes: [Listing { place: (515_000_000, -1_000_000), id: 2, price: 0, bedrooms: 4 }],
+    }
+
+    filtered = Opening { ..opening, map: Query { ..world, max_price: 900_000 } }
+    expect send(filtered.bytes()) == page_refusal(7)
+  })
+}
+
+test "homes with no price come last in both orders, and a page goes on after a price of 0" {
+  with_on_request(() => {
+    (order, ids): (u8, List<u64>) = each((0, [4, 1, 2, 3]), (1, [1, 4, 2, 3]))
+    opening = Opening { ..first_marker_of(Query { ..world, byte_limit: 36 }), order }
+    page = open(opening)
+    expect page.ids() == ids
+    for at, home in page.homes {
+      next = open(opening.after(home.price, home.id))
+      expect next.ids() == ids[at + 1..] and next.before == at + 1
+    }
+
+    expect open(opening.after(0, 0)).ids() == [2, 3]
+  })
+}
+
 test "the server doesn't start without good listings" {
   scenarios.run(main, autostart: false, files: [("bad.csv", "{one_home}oops\n")], () => {
     result = run_command("--listen 127.0.0.1:8090 --listings {each("bad.csv", "missing.csv")}")

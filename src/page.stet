@@ -3,20 +3,23 @@
 part page_order
 
 import sorted
-import ./home { Home }
+import ./home { Home, Price }
 
 // What homes are put in order by. A request's key needn't be a listing's.
-pub data Key { price: u32, id: u64 }
+pub data Key { price: Price?, id: u64 }
 
-fn key_of(home: Home) -> Key { Key { price: home.price else 0, id: home.id } }
+fn key_of(home: Home) -> Key { Key { price: home.price, id: home.id } }
 
 pub type Order = cheapest_first | dearest_first
 
+// In both orders, homes with no price come last.
 fn Order.precedes(self, a: Key, b: Key) -> Bool {
   if a.price == b.price { return a.id < b.id }
+  price_a = a.price else return false
+  price_b = b.price else return true
   match self {
-    :cheapest_first => a.price < b.price
-    :dearest_first => a.price > b.price
+    :cheapest_first => price_a < price_b
+    :dearest_first => price_a > price_b
   }
 }
 

@@ -1,10 +1,10 @@
 import random
-import ./home { Price }
 import ./samples { Level }
 
 // A plain model of the order. A lower rank comes first.
-fn rank(price: u32, id: u64, order: Order) -> (Int, u64) {
-  (if order is :cheapest_first { Int(price) } else { -Int(price) }, id)
+fn rank(price: Price?, id: u64, order: Order) -> (Bool, Int, u64) {
+  amount: Int = price else 0
+  (price is none, if order is :cheapest_first { amount } else { -amount }, id)
 }
 
 fn expect_as_modeled(homes: [Home], leaf_size: Size, paging: Paging) {
@@ -12,9 +12,9 @@ fn expect_as_modeled(homes: [Home], leaf_size: Size, paging: Paging) {
   following = homes
     .filter(
       home => after is not some(key)
-        or rank(key.price, key.id, order) < rank(home.price else 0, home.id, order)
+        or rank(key.price, key.id, order) < rank(home.price, home.id, order)
     )
-    .sorted_by(home => rank(home.price else 0, home.id, order))
+    .sorted_by(home => rank(home.price, home.id, order))
   expect pick_page(homes.chunks(leaf_size).list(), paging) == Page {
     skipped: homes.size - following.size,
     homes: following.first_items(max_homes),
@@ -22,8 +22,8 @@ fn expect_as_modeled(homes: [Home], leaf_size: Size, paging: Paging) {
   }
 }
 
-fn home_at(price: u32, id: u64) -> Home {
-  Home { id, latitude: 0, longitude: 0, price: Price.of(price), bedrooms: 1 }
+fn home_at(price: Price?, id: u64) -> Home {
+  Home { id, latitude: 0, longitude: 0, price, bedrooms: 1 }
 }
 
 test "a page is what sorting all the homes would give, with many ties or few" (
@@ -33,29 +33,31 @@ test "a page is what sorting all the homes would give, with many ties or few" (
 ) {
   var rng = random.new(seed)
   price_count = 1 << rng.below(10)
-  var homes = List.filled_by(rng.below(400), i => home_at(u32(rng.below(price_count)), u64(2 * i)))
+  var homes =
+    List.filled_by(rng.below(400), i => home_at(Price.of(rng.below(price_count)), u64(2 * i)))
   rng.shuffle(edit homes)
-  key = Key { price: u32(rng.below(price_count + 1)), id: u64(rng.below(800)) }
+  key = Key { price: Price.of(rng.below(price_count + 1)), id: u64(rng.below(800)) }
   for after in [none, some(key), homes.first().map(key_of)] {
     expect_as_modeled(homes, 1 + rng.below(64), Paging { order, after, max_homes: Int(room) + 1 })
   }
 }
 
 test "homes that are listed by price, or all at one price, are paged in either order" {
-  homes = List.filled_by(200, i => home_at(u32(i), u64(i)))
+  homes = List.filled_by(200, i => home_at(Price.of(i), u64(i)))
   listed = each(homes, homes.reversed(), homes.reversed().map(home => home_at(100, home.id)))
   after: Key? = each(none, Key { price: 100, id: 100 })
   expect_as_modeled(listed, 200, Paging { order: each(Order.all), after, max_homes: each(1, 3) })
 }
 
-test "the lowest and highest prices and ids are paged like any others" {
-  keys = [u32(0), u32.max_value()].flat_map(price => {
+test "the lowest and highest prices and ids are paged like any others, and no price comes last" {
+  prices: List<Price?> = [none, 1, u32.max_value()]
+  keys = prices.flat_map(price => {
     [u64(0), 1 << 63, u64.max_value()].map(id => Key { price, id })
   })
 
   homes = keys.map(key => home_at(key.price, key.id))
   order = each(Order.all)
-  expect_as_modeled(homes, 2, Paging { order, after: none, max_homes: 6 })
+  expect_as_modeled(homes, 2, Paging { order, after: none, max_homes: 9 })
   for after in keys {
     expect_as_modeled(homes, 2, Paging { order, after, max_homes: 2 })
   }

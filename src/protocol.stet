@@ -2,7 +2,7 @@
 import cursor
 import ./bounds { Bounds }
 import ./extent { Range }
-import ./home { Home, Latitude, Longitude }
+import ./home { Home, Latitude, Longitude, Price }
 import ./layout { Layout }
 import ./marker { Marker, total_count }
 import ./page { Key, Order, Page, Paging }
@@ -169,7 +169,7 @@ pub spec fn PageRequest.asked(self) -> AskedPage {
     marker: @marker,
     order: @order,
     start: @start,
-    price: @after.price,
+    price: @after.price else 0,
     id: @after.id,
     byte_limit: @byte_limit,
   }
@@ -191,7 +191,7 @@ fn read_page_request(edit fields: cursor.Cursor) -> PageRequest {
     marker: fields.bytes(marker_bytes),
     order: fields.u8(),
     start: fields.u8(),
-    after: Key { price: fields.be32(), id: fields.be64() },
+    after: Key { price: Price.of(fields.be32()), id: fields.be64() },
     byte_limit: fields.be16(),
   }
 }
@@ -200,7 +200,7 @@ pub spec fn is_as_asked(paging: Paging, asked: AskedPage) -> Bool {
   0 <= min(asked.byte_limit, 65_507) - (31 + 21 * paging.max_homes) < 21
     and asked.order == (if paging.order is :cheapest_first { 0 } else { 1 })
     and if paging.after is some(key) {
-      asked.start == 1 and asked.price == key.price and asked.id == key.id
+      asked.start == 1 and asked.price == (key.price else 0) and asked.id == key.id
     } else {
       asked.start == 0
     }

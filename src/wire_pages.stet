@@ -41,11 +41,13 @@ pub spec fn is_page_reply(reply: [u8], id: Int, status: Int) -> Bool {
     and u8_at(reply, 8) == status
 }
 
-// Whether one price and id come before another, in the order that's asked for.
+// Whether one price and id come before another, in the order that's asked for. A price of 0 is on
+// request, and comes after any other.
 spec fn AskedPage.puts_before(self, price: Int, id: Int, other_price: Int, other_id: Int) -> Bool {
   (price == other_price and id < other_id)
-    or (@order == 0 and price < other_price)
-    or (@order == 1 and price > other_price)
+    or (price != 0 and other_price == 0)
+    or (@order == 0 and 0 < price < other_price)
+    or (@order == 1 and price > other_price > 0)
 }
 
 // Whether `ordered` is these homes in that order. There's one such list if no id is repeated.
