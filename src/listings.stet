@@ -10,9 +10,11 @@ data Row is csv.Csv {
   id: u64,
   latitude: LatitudeDegrees,
   longitude: LongitudeDegrees,
-  price: u32,
   bedrooms: u8,
 }
+
+// The price is read by itself, since even an optional field refuses a cell of only spaces.
+data PriceCell is csv.Csv { price: u32 }
 
 pub data MissingColumn { name: Text }
 
@@ -30,6 +32,13 @@ fn to_units(degrees: F64) -> Int {
   (degrees * F64(units_per_degree)).round().to_int() else panic("degrees are at most 180")
 }
 
+// A price that's blank, only spaces or 0 is on request.
+fn read_price(reader: csv.Reader) -> Price? {
+  cell = reader.get("price") else panic("the header was checked")
+  if cell.bytes.all(byte => byte == ' ') { return none }
+  Price.of(reader.decode<PriceCell>().price)
+}
+
 pub fn parse(text: Str) -> List<Home> {
   claim if succeeds {
     every i in 0..result.size {
@@ -40,14 +49,14 @@ pub fn parse(text: Str) -> List<Home> {
   var reader = csv.named_reader(text, ','), homes = List<Home>(), ids = Set<u64>()
 
   // Otherwise any file of one line, such as an error message, would pass for a list of no homes.
-  for name in csv.column_names<Row>() {
+  for name in csv.column_names<Row>() + csv.column_names<PriceCell>() {
     if not reader.names.has(name) { fail MissingColumn { name } }
   }
 
   while reader.next() {
     invariant every home in homes { ids.has(home.id) }
 
-    row = reader.decode<Row>()
+    (row, price) = (reader.decode<Row>(), read_price(reader))
 
     // A home that's listed twice would be counted twice.
     if not ids.add(row.id) { fail RepeatedId { line: reader.line } }
@@ -55,7 +64,7 @@ pub fn parse(text: Str) -> List<Home> {
       id: row.id,
       latitude: Latitude(to_units(row.latitude)),
       longitude: Longitude(to_units(row.longitude)),
-      price: Price.of(row.price),
+      price,
       bedrooms: row.bedrooms,
     })
   }

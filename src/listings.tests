@@ -16,6 +16,16 @@ test "every column's extremes are accepted" {
   expect parse("{header}0,-90,-180,0,0\n18446744073709551615,90,180,4294967295,255\n").size == 2
 }
 
+test "a price that's blank, only spaces or 0 is on request" {
+  cell = each("", " ", "   ", `""`, `"  "`, "0", " 0.0 ")
+  expect parse("{header}1,0,0,{cell},3\n2,0,0, 1 ,3\n").map(home => home.price) == [none, 1]
+}
+
+test "a file without the price column is rejected, even if it has no rows" {
+  expect failure("id,latitude,longitude,bedrooms\n{each("", "1,0,0,1\n")}")
+    == "there's no column named price"
+}
+
 test "a file may have no homes" { expect parse(header).is_empty() }
 
 test "a file without the header is rejected, even if it has no rows" {
@@ -29,7 +39,10 @@ test "a bad row rejects the file, and is named by its line" {
     "2,NaN,0,1,1",
     "2,0,0,-1,1",
     "2,0,0,4294967296,1",
-    "2,0,0,,1",
+    "2,0,0,POA,1",
+    "2,0,0,\t,1",
+    "2,0,0,1,",
+    "2,0,0,   ,   ",
     "2,0,0,1,256",
     "2,0,0,1",
     "1,5,5,5,5",

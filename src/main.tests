@@ -329,7 +329,7 @@ test "a sender outside the allowed networks gets no page" {
 const on_request_file = """
   id,latitude,longitude,price,bedrooms
   1,47.6,-122.3,500000,2
-  2,51.5,-0.1,0,4
+  2,51.5,-0.1,,4
   3,-33.9,151.2,0,3
   4,35.7,139.7,1,1
   """
@@ -347,7 +347,7 @@ fn pins_on(map: Query) -> List<(u64, u32)> {
 }
 
 test "with no price filter, a home with no price has a pin, with a price of 0" {
-  with_on_request(() => {
+  with_listings(on_request_file.replace(",,", each(",,", ",   ,", `,"",`)), [], () => {
     expect send(world.bytes()).size == 99 and ask(world).status == 0 and ask(world).total == 4
     expect pins_on(world) == [(1, 500_000), (2, 0), (3, 0), (4, 1)]
   })
@@ -412,6 +412,28 @@ test "homes with no price come last in both orders, and a page goes on after a p
     }
 
     expect open(opening.after(0, 0)).ids() == [2, 3]
+  })
+}
+
+test "a reload can give a home a price, or take it away" {
+  with_on_request(() => {
+    reload_config([("homes.csv", on_request_file.replace(",,", ",800000,").replace("500000", ""))])
+    expect pins_on(world) == [(1, 0), (2, 800_000), (3, 0), (4, 1)]
+    expect pins_on(Query { ..world, max_price: 900_000 }) == [(2, 800_000), (4, 1)]
+    expect send(london_pin.bytes()) == page_refusal(7)
+  })
+}
+
+test "the server doesn't start with a bad price, blank bedrooms or no price column" {
+  listings = each(
+    on_request_file.replace(",,", ",POA,"),
+    on_request_file.replace(",,", ",-1,"),
+    on_request_file.replace(",,4", ",,"),
+    "id,latitude,longitude,bedrooms\n2,51.5,-0.1,4\n",
+  )
+  scenarios.run(main, autostart: false, files: [("homes.csv", listings)], () => {
+    result = run_command("--listen 127.0.0.1:8090 --listings homes.csv")
+    expect result.exit_code == 2 and result.stdout.is_empty()
   })
 }
 
