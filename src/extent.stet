@@ -93,8 +93,17 @@ pub fn Extent.of(homes: [Home]) -> Extent {
   claim is_price_range_of(result.prices, homes) and result.is_on_globe()
   claim result.is_box_around(homes)
 
+  // A filtered map runs this on most homes, so the prices are kept in plain numbers until the end.
   var extent = Extent.at(homes[0])
-  for home in homes { extent = extent.union(Extent.at(home)) }
+  var cheapest = u32.max_value(), dearest = u32(0)
+  for home in homes {
+    extent = extent.union(Extent.at(home))
+    cheapest = min(cheapest, home.price else u32.max_value())
+    dearest = max(dearest, home.price else 0)
+  }
 
-  extent
+  Extent {
+    ..extent,
+    prices: if dearest == 0 { none } else { Range { low: cheapest, high: dearest } },
+  }
 }

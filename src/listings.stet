@@ -36,6 +36,9 @@ fn to_units(degrees: F64) -> Int {
 fn read_price(reader: csv.Reader) -> Price? {
   cell = reader.get("price") else panic("the header was checked")
   if cell.bytes.all(byte => byte == ' ') { return none }
+
+  // Most prices are plain digits, which are quicker to read than a second record.
+  if cell.to_u64() is some(digits) and Price.of(digits) is some(price) { return price }
   Price.of(reader.decode<PriceCell>().price)
 }
 

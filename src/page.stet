@@ -12,13 +12,12 @@ fn key_of(home: Home) -> Key { Key { price: home.price, id: home.id } }
 
 pub type Order = cheapest_first | dearest_first
 
-// In both orders, homes with no price come last.
+// In both orders, homes with no price come last. Testing for them by a branch slows a page down.
 fn Order.precedes(self, a: Key, b: Key) -> Bool {
-  if a.price == b.price { return a.id < b.id }
-  price_a = a.price else return false
-  price_b = b.price else return true
+  (price_a, price_b): (u32, u32) = (a.price else 0, b.price else 0)
+  if price_a == price_b { return a.id < b.id }
   match self {
-    :cheapest_first => price_a < price_b
+    :cheapest_first => price_a -% 1 < price_b -% 1  // 0 wraps around to the end.
     :dearest_first => price_a > price_b
   }
 }
