@@ -277,6 +277,22 @@ pub proof fn box_shows_whole_marker(map_request: [u8], page_request: [u8], tree:
   }
 }
 
+// A home with no price is never in a marker if the request sets a price filter. If it sets none,
+// the home is counted just as it would be with a price.
+pub proof fn unpriced_home_needs_no_filter(request: [u8], tree: Tree, home: Home) {
+  require is_valid_request(request) and home.price is none
+  claim if map_reply(request, tree) returns some(_) {
+    counted = sharing_for(request, tree).shares.sum(share => share.count_of(home))
+    if request.be32(24) != 0 or request.be32(28) != 0xffff_ffff {
+      counted == 0
+    } else if asked_in(request).wants(Home { ..home, price: 1 }) {
+      counted == tree.homes().count_of(home)
+    } else {
+      counted == 0
+    }
+  }
+}
+
 // Of two requests that differ only in their byte limits, the one with the smaller limit gets the
 // same total, and no more markers.
 pub proof fn smaller_limit_gives_less(small: [u8], large: [u8], tree: Tree) {

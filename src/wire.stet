@@ -162,6 +162,14 @@ pub spec fn describes(record: [u8], homes: [Home]) -> Bool {
   }
 }
 
+// A home with no price never makes a cluster look cheap, or hides the prices of its other homes.
+pub proof fn cluster_shows_no_false_bargain(record: [u8], homes: [Home]) {
+  require describes(record, homes) and homes.size > 1
+  claim if any home in homes { home.price is not none } {
+    u32_at(record, 13) > 0 and any home in homes { sent_price(home) == u32_at(record, 13) }
+  }
+}
+
 pub spec fn has_no_overlap(reply: [u8], canvas: Canvas) -> Bool {
   opaque
   every i in 0..marker_count(reply) {

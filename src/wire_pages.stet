@@ -59,6 +59,14 @@ pub spec fn AskedPage.arranges(self, homes: [Home], ordered: [Home]) -> Bool {
   }
 }
 
+// Whichever order is asked for, no home with a price comes after one that has none.
+pub proof fn unpriced_homes_come_last(asked: AskedPage, homes: [Home], ordered: [Home]) {
+  require asked.arranges(homes, ordered)
+  claim every j in 0..ordered.size {
+    every i in 0..j { ordered[i].price is not none or ordered[j].price is none }
+  }
+}
+
 pub spec fn AskedPage.goes_past(self, home: Home) -> Bool {
   @start == 1 and not @puts_before(@price, @id, sent_price(home), home.id)
 }
