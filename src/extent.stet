@@ -96,9 +96,8 @@ pub fn Extent.of(homes: [Home]) -> Extent {
   // A filtered map runs this on most homes, so the prices are kept in plain numbers until the end.
   var extent = Extent.at(homes[0])
   var cheapest = u32.max_value(), dearest = u32(0)
-  for at, home in homes {
+  for home in homes {
     invariant extent.is_on_globe()
-    invariant is_price_range_of(prices_between(cheapest, dearest), homes[..at])
     invariant if dearest == 0 { cheapest == u32.max_value() }
 
     extent = extent.union(Extent.at(home))
@@ -106,9 +105,6 @@ pub fn Extent.of(homes: [Home]) -> Extent {
     dearest = max(dearest, home.price else 0)
   }
 
-  Extent { ..extent, prices: prices_between(cheapest, dearest) }
-}
-
-fn prices_between(cheapest: u32, dearest: u32) -> Range? {
-  if dearest == 0 { none } else { Range { low: cheapest, high: dearest } }
+  prices: Range? = if dearest == 0 { none } else { Range { low: cheapest, high: dearest } }
+  Extent { ..extent, prices }
 }

@@ -44,6 +44,8 @@ proof fn page_begins_as_run(
     prove ordered.count_of(listed) == 1
     prove page.homes.count_of(listed) == 1
     prove every i in 0..at { page.homes[i] != listed and page.homes[i] != due }
+
+    // No home that comes before `due` is `listed`.
     prove every i in 0..page.skipped + at { ordered[i] != listed }
 
     // So `listed` is no earlier than `due`. If it were later, the page would have left `due` out.

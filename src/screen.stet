@@ -132,7 +132,7 @@ fn Screen.rows_of(self, group: Frozen<Group>) -> Range {
   } by {
     // Rows count down the screen, so the highest latitude has the first of them.
     rows_keep_order(@canvas(), low, home.latitude)
-    rows_keep_order(@canvas(), home.latitude, high)
+    rows_keep_order(@canvas(), home.latitude, high)  // The same goes for the northern edge.
   }
 
   Range { low: @y_of(high), high: @y_of(low) }
