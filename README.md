@@ -28,6 +28,7 @@ Add a marker's number to open it:
     47.5612, -122.3870: home 106 for 760000, with 2 bedrooms
 
 - **The listings** are a CSV file with the columns `id`, `latitude`, `longitude` (in degrees), `price` and `bedrooms`. SIGHUP reads it again while the server keeps answering. A bad row or a repeated id rejects the whole file: at startup the server exits with 2, and on a reload it logs why and keeps the old listings.
+- **A price that's blank, only spaces or 0 is on request** (see below). Any other bad price, such as `POA` or `-1`, rejects the file, and so do blank bedrooms and a missing `price` column.
 - **Only this machine is answered,** unless you name the web tier's networks, as in `--allow 10.1.0.0/16 --allow 127.0.0.0/8`. Replies are much larger than requests and UDP senders can be forged, so keep the port off the internet.
 - **The web tier should choose the marker's size and the byte limit itself, and cap the width and height that a browser reports.** The server answers any sizes, and a stretched screen with tiny markers can take it a second (see Speed).
 
@@ -42,7 +43,7 @@ A request is one datagram, of 42 bytes for a map or 79 for a page of a marker's 
 | 0 | 4 bytes | `MAP?` |
 | 4 | u32 | An id, which the reply repeats. Replies can come out of order |
 | 8 | 4 × i32 | The view's south, west, north and east. If west > east, it crosses the 180th meridian. The whole world is -180° to 180° |
-| 24 | 2 × u32 | The lowest and highest price |
+| 24 | 2 × u32 | The lowest and highest price. 0 to 4,294,967,295 means no price filter |
 | 32 | 2 × u8 | The fewest and most bedrooms |
 | 34 | 3 × u16 | The map's width and height, and a marker's size, in pixels |
 | 40 | u16 | The byte limit. 1,200 holds 56 markers, and crosses most networks in one piece |
@@ -75,7 +76,7 @@ The server keeps nothing between requests, so any server with the same listings 
 | 4 | u32 | An id, which the reply repeats |
 | 8 | 34 bytes | Bytes 8 to 41 of the map's request, including its byte limit |
 | 42 | 21 bytes | The pin or cluster, as the map's reply gave it |
-| 63 | u8 | The order: 0 for cheapest first, 1 for dearest first. In both, equal prices go by lower id first |
+| 63 | u8 | The order: 0 for cheapest first, 1 for dearest first. In both, homes with no price come last, and equal prices go by lower id first |
 | 64 | u8 | The start: 0 for the first page, 1 to go on after the price and id below |
 | 65 | u32, u64 | That price and id, which a first page ignores. For the next page, send those of this page's last home. They needn't be a listing's |
 | 77 | u16 | The page's byte limit. 1,200 holds 55 homes |
@@ -103,11 +104,19 @@ The server keeps nothing between requests, so any server with the same listings 
 - The homes are those that this map counts in the marker, including any that were merged into it. A page holds as many as fit its limit and one datagram, and past the last home it's empty.
 - The box is the tightest around all the marker's homes, on every page, and can be sent as a map's view. Its west and east are the longitudes, as listed, of the first and last homes going east across the view. Where 180 and -180 are one place in that view, 180 comes first.
 
+### Prices on request
+
+- A home with no price passes the price filter only when none is set, which is sent as 0 to 4,294,967,295. Any narrower filter leaves it out, even one that starts at 0. The view and the bedroom filter apply to it as they do to any home.
+- Its pin, and its entry on a page, give its price as 0. Show that as "price on request".
+- A cluster counts it, but the cluster's lowest and highest price come only from the homes that have one. If none has, both are 0, so show that as "price on request" too.
+- On a marker's pages, these homes come after all those that have a price, in both orders, and go by lower id first. So going on after a price of 0 goes on among them. To begin at the first home, send a start of 0.
+
 ## What's proved, and what's tested
 
 These are proved of the bytes of a map, given the bytes of its request, for any listings. They cover each request whose handling finishes without a panic.
 - Each home that's in view and passes the filters is counted in exactly one marker, and no other home is counted. The total is the number of those homes.
-- A pin gives its home's place, id and price. A cluster gives the place of one of its homes, their number, and their lowest and highest price.
+- A home with no price is counted when no price filter is set, if its place and bedrooms match, and never when one is set.
+- A pin gives its home's place, id and price, or 0 for no price. A cluster gives the place of one of its homes, their number, and the lowest and highest price of those that have one. Those are 0 just when none has.
 - A reply is never larger than the request's byte limit, or than one datagram.
 - A smaller byte limit, down to 36, gives the same total and never more markers.
 - No two markers overlap, in whole pixels, on the screen that the request describes.
@@ -118,6 +127,7 @@ These are proved of the bytes of a page, in the same way.
 - A page is never larger than its own byte limit, or than one datagram.
 - A request is refused just when its table says, with the lowest status that applies, and every other is answered.
 - A page lists homes that its map counts in that marker, and no others. It starts where it was asked to, has as many of the next homes in order as fit, and rightly says how many come before and whether more follow.
+- Homes with no price are listed with a price of 0, after all the others in either order, by lower id first.
 - Going on after a page's last home starts just where that page ended, so pages that are read in turn list each home once.
 - The box is the tightest around the marker's homes, going east across the view. A map of it with the same filters is answered, and includes them all.
 
@@ -132,7 +142,7 @@ Where those proofs stop:
 - **They don't say that a reply is sent.** That a request ends, without a panic and in time, is only tested. Indexes and arithmetic that aren't proved safe are checked at run time, where a failure ends only that request.
 
 The rest is only tested:
-- Reading the CSV's values.
+- Reading the CSV's values, including which prices are on request.
 - Which homes share a cluster: that the most spread-out group opens first, that only overlapping markers are merged, and that full detail leaves no home far from a marker. The search for the nearest marker to merge into is proved, but not the use of its answer.
 - Where a group of more than 64 listings is cut, and that a tie there goes to the lower half. Both are compared with a plain model.
 - That the order of the file's rows never changes a map or a page.
@@ -142,7 +152,7 @@ The rest is only tested:
 - That a request is dropped after two seconds, both in a simulation and by freezing the built server, and that an overload leaves no backlog.
 - That it takes up 4,096 requests at once and no more, which bounds its memory in a flood.
 - That drops are logged in a line a second at most, and that the lines add up.
-- The socket, the networks in `--allow`, reloads (even during startup) and shutdown. test/million_homes.py checks the built server's maps and pages against a plain scan of a million homes, and floods it.
+- The socket, the networks in `--allow`, reloads (even during startup) and shutdown. test/million_homes.py checks the built server's maps and pages against a plain scan of a million homes, and floods it. test/prices_on_request.py checks them when many of the homes have no price.
 
 ## Speed
 
