@@ -113,17 +113,17 @@ The server keeps nothing between requests, so any server with the same listings 
 
 ## What's proved, and what's tested
 
-These are proved of the bytes of a map, given the bytes of its request, for any listings. They cover each request whose handling finishes without a panic.
+These are proved of a map's bytes, for any request and any listings that have been loaded.
 - Each home that's in view and passes the filters is counted in exactly one marker, and no other home is counted. The total is the number of those homes.
 - A home with no price is counted when no price filter is set, if its place and bedrooms match, and never when one is set.
 - A pin gives its home's place, id and price, or 0 for no price. A cluster gives the place of one of its homes, their number, and the lowest and highest price of those that have one. Those are 0 just when none has.
 - A reply is never larger than the request's byte limit, or than one datagram.
 - A smaller byte limit, down to 36, gives the same total and never more markers.
 - No two markers overlap, in whole pixels, on the screen that the request describes.
-- A reply has status 0 if there's room for another marker. With that status, a home that overlaps no other has its own pin.
+- A map that has room for another marker has status 0. In any map with status 0, a home that overlaps no other has its own pin.
 - A request is refused just when the table above says, with that status, and every other is answered. A reply repeats the request's id, and holds as many markers as it says. A datagram that isn't a request gets nothing.
 
-These are proved of the bytes of a page, in the same way.
+These are proved of a page's bytes, in the same way.
 - A page is never larger than its own byte limit, or than one datagram.
 - A request is refused just when its table says, with the lowest status that applies, and every other is answered.
 - A page lists homes that its map counts in that marker, and no others. It starts where it was asked to, has as many of the next homes in order as fit, and rightly says how many come before and whether more follow.
@@ -131,20 +131,25 @@ These are proved of the bytes of a page, in the same way.
 - Going on after a page's last home starts just where that page ended, so pages that are read in turn list each home once.
 - The box is the tightest around the marker's homes, going east across the view. A map of it with the same filters is answered, and includes them all.
 
-It's also proved that the server sends nothing but those replies, each from one version of the listings, and that handling a request sends one at most, to its sender. A datagram is only taken up if its sender is allowed, which with no `--allow` means just 127.0.0.0/8 and ::1. Handling a request never writes to the log, unless it panics. Listings that have been accepted have no repeated id, and building the tree loses or repeats none of them.
+These are proved of the server.
+- It sends nothing but those replies, each from one version of the listings. Handling a request sends one at most, to its sender.
+- With no networks named, the check on senders lets in only 127.0.0.0/8 and ::1. That the server follows its `--allow` flags is only tested.
+- Handling a request never writes to the log, unless it panics.
+- Listings that are accepted have no repeated id, and building the tree loses or repeats none of them.
 
-A marker is proved to be at the spot that's reached by going to the larger half of its group, again and again, with only matching homes counted. Homes that were merged into it from other groups don't move it.
+A marker's place is proved too. Each marker begins as one of the tree's groups of homes. It's drawn at the spot that's reached by going to the half of that group with more matching homes, again and again. Merging another group into the marker doesn't move it.
 
 Where those proofs stop:
-- **Web Mercator's formula is only tested.** The two claims about overlap work out pixels for themselves, but share the server's `northing`, which turns a latitude into a distance up the map. The one about pins also takes it as given that `northing` never falls as the latitude rises. `stet run slow/every_latitude.stet` checks that at every latitude, and the gate checks a sample.
-- **The claims about a page's order are for listings with no repeated id,** which are the only ones that the server accepts.
+- **What's proved of two replies holds only if both come from the same listings.** After a reload, a marker with the same 21 bytes can have other homes or prices, so pages that are read across a reload can miss a home or repeat one.
+- **Web Mercator's formula is only tested.** The two rules about overlap trust the server's own formula for how far up the map a latitude is. The one about pins also assumes that a place further north is never drawn lower. `stet run slow/every_latitude.stet` checks that at every latitude, and the tests check a sample.
+- **What a page lists is proved for listings with no repeated id,** which are the only ones that the server accepts.
 - **One step of picking a page is checked on every call.** A library function says where to cut a long shortlist of homes. If that would leave too few, the request panics, and no wrong page is sent.
-- **They don't say that a reply is sent.** That a request ends, without a panic and in time, is only tested. Indexes and arithmetic that aren't proved safe are checked at run time, where a failure ends only that request.
+- **The proofs say what a reply holds, and not that it's sent.** That a request ends, without a panic and in time, is only tested. Indexes and arithmetic that aren't proved safe are checked at run time, where a failure ends only that request.
 
 The rest is only tested:
-- Reading the CSV's values, including which prices are on request.
+- Reading the CSV: that each row becomes a home with that row's values, which prices are on request, and that a bad value rejects the file.
 - Which homes share a cluster: that the most spread-out group opens first, that only overlapping markers are merged, and that full detail leaves no home far from a marker. The search for the nearest marker to merge into is proved, but not the use of its answer.
-- Where a group of more than 64 listings is cut, and that a tie there goes to the lower half. Both are compared with a plain model.
+- For a marker's place, how a group of more than 64 listings is cut into halves, and that a tie between those goes to the western or southern one. Both are compared with a plain model.
 - That the order of the file's rows never changes a map or a page.
 - That a page of a million-home cluster takes at most twice as long as a filtered map of them all.
 - That a higher limit keeps every marker's place, and that status 1 means there really are more markers.
@@ -152,7 +157,7 @@ The rest is only tested:
 - That a request is dropped after two seconds, both in a simulation and by freezing the built server, and that an overload leaves no backlog.
 - That it takes up 4,096 requests at once and no more, which bounds its memory in a flood.
 - That drops are logged in a line a second at most, and that the lines add up.
-- The socket, the networks in `--allow`, reloads (even during startup) and shutdown. test/million_homes.py checks the built server's maps and pages against a plain scan of a million homes, and floods it. test/prices_on_request.py checks them when many of the homes have no price.
+- The socket, reloads (even during startup) and shutdown. test/million_homes.py checks the built server's maps and pages against a plain scan of a million homes, and floods it. test/prices_on_request.py checks them when many of the homes have no price.
 
 ## Speed
 
