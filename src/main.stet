@@ -68,6 +68,9 @@ fn next_datagram(socket: net.Socket, allowed: [addr.Net]) -> tasks.Next<Datagram
       and any Udp.receive returned :ok(_, sender) { sender == datagram.sender }
   }
 
+  // The pool pauses after a `:not_yet`, so no datagram may cause one, whoever sent it.
+  claim if result is :not_yet { last Udp.receive returned :refused | :timed_out }
+
   // A page's request is the longer kind.
   var bytes = List<u8>()
   match Udp.receive(socket, edit bytes, protocol.page_request_size) {
