@@ -19,6 +19,7 @@ A *marker* is a pin or a cluster.
 12. A map of a marker's box, with the same filters, includes every home of the marker.
 13. A home with no price is on my map when I set no price filter, if its place and bedrooms match. It's never there when I set one.
 14. A marker's homes with no price come after all those that have one, in either order.
+15. A sender who isn't allowed gets no reply, adds nothing to the log, and holds up my maps no more than an allowed sender's junk would.
 
 ## Other rules
 - A cluster is drawn at one of its own homes, and not at their average, so it's never in a lake. The spot is found by going to the half that has more matching homes, again and again, until one spot is left. Each home of a tower counts. A tie goes to the half with the lower longitudes or latitudes, whichever the cut divides.

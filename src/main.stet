@@ -71,19 +71,17 @@ fn next_datagram(socket: net.Socket, allowed: [addr.Net]) -> tasks.Next<Datagram
   // The pool pauses after a `:not_yet`, so no datagram may cause one, whoever sent it.
   claim if result is :not_yet { last Udp.receive returned :refused | :timed_out }
 
-  // A page's request is the longer kind.
-  var bytes = List<u8>()
-  match Udp.receive(socket, edit bytes, protocol.page_request_size) {
-    :ok(_, sender) => {
-      endpoint = sender.endpoint() else return :not_yet
-      if senders.is_allowed(endpoint.address, allowed) {
-        :ok(Datagram { sender, bytes })
-      } else {
-        :not_yet
+  loop {
+    // A page's request is the longer kind.
+    var bytes = List<u8>()
+    match Udp.receive(socket, edit bytes, protocol.page_request_size) {
+      :ok(_, sender) => {
+        endpoint = sender.endpoint() else continue
+        if senders.is_allowed(endpoint.address, allowed) { return :ok(Datagram { sender, bytes }) }
       }
+      :refused | :timed_out => return :not_yet
+      :closed | :canceled | :malformed => return :done
     }
-    :refused | :timed_out => :not_yet
-    :closed | :canceled | :malformed => :done
   }
 }
 
