@@ -1,5 +1,6 @@
 // These tests run the real main on a simulated network and clock.
 import sim
+import system
 import tasks
 import server/scenarios {
   checkpoint, reload_config, run_command, send_sigterm, udp_connect_to, write_bytes,
@@ -160,6 +161,66 @@ test "a request during a reload sees all of the old listings or all of the new" 
     )
     expect summary.total == 6 or summary.total == 1
     expect ask(Query {}).total == 1
+  })
+}
+
+const read_time = 8s
+
+// Leaves the feed time to act in the middle of a reload.
+type SlowReads {}
+
+SlowReads is Fs {
+  fn read(self, at: system.At, max_bytes: Int) -> Fs.read {
+    contents = Fs.read(at, max_bytes)
+    _ = tasks.sleep(read_time)
+    contents
+  }
+
+  forward begin, write, list, list_with_stat, stat_path
+  forward prefetch, mkdir, mkdir_above, rename, remove
+}
+
+fn main_with_slow_reads() -> u8 {
+  with Fs = SlowReads {} { main() }
+}
+
+fn file_of(count: Int) -> Text {
+  "id,latitude,longitude,price,bedrooms\n" + List.filled_by(count, id => "{id},1,2,3,4\n").join("")
+}
+
+// A pause is long enough for one reload to end, and the other steps take almost no time.
+type FeedStep = add_home | sighup | pause
+
+test "a file is served just when a SIGHUP's reload read it, and it didn't change meanwhile" (
+  steps: [FeedStep; 10],
+) {
+  scenarios.run(main_with_slow_reads, autostart: false, files: [("homes.csv", file_of(1))], () => {
+    server = scenarios.start_command("--listen 127.0.0.1:8090 --listings homes.csv")
+    scenarios.wait(read_time + 1s)
+    udp_connect_to("web", 8090)
+
+    // Each version of the file is known by its number of homes.
+    var on_disk = 1, served = 1, being_read: Int? = none, is_reload_owed = false
+    for step in steps[..] + [FeedStep.pause, :pause, :pause] {
+      match step {
+        :add_home => {
+          on_disk += 1
+          scenarios.write_file("homes.csv", file_of(on_disk))
+        }
+        :sighup => {
+          server.signal(:hup)
+          if being_read is none { being_read = on_disk } else { is_reload_owed = true }
+        }
+        :pause => {
+          scenarios.wait(read_time)
+          if being_read == on_disk { served = on_disk }
+          being_read = if is_reload_owed { on_disk } else { none }
+          is_reload_owed = false
+        }
+      }
+
+      expect ask(Query {}).total == served
+    }
   })
 }
 
