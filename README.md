@@ -27,7 +27,7 @@ Add a marker's number to open it:
     47.5480, -122.2750: home 108 for 615000, with 3 bedrooms
     47.5612, -122.3870: home 106 for 760000, with 2 bedrooms
 
-- **The listings** are a CSV file with the columns `id`, `latitude`, `longitude` (in degrees), `price` and `bedrooms`. SIGHUP reads it again while the server keeps answering. A bad row or a repeated id rejects the whole file: at startup the server exits with 2, and on a reload it logs why and keeps the old listings.
+- **The listings** are a CSV file with the columns `id`, `latitude`, `longitude` (in degrees), `price` and `bedrooms`. SIGHUP reads it again while the server keeps answering. A bad row or a repeated id rejects the whole file: at startup the server exits with 2, and on a reload it logs why and keeps the old listings until the next SIGHUP.
 - **A price that's blank, only spaces or 0 is on request** (see below). Any other bad price, such as `POA` or `-1`, rejects the file, and so do blank bedrooms and a missing `price` column.
 - **Only this machine is answered,** unless you name the web tier's networks, as in `--allow 10.1.0.0/16 --allow 127.0.0.0/8`. Replies are much larger than requests and UDP senders can be forged, so keep the port off the internet.
 - **The web tier should choose the marker's size and the byte limit itself, and cap the width and height that a browser reports.** The server answers any sizes, and a stretched screen with tiny markers can take it a second (see Speed).
@@ -158,6 +158,7 @@ The rest is only tested:
 - That a request is dropped after two seconds, both in a simulation and by freezing the built server, and that an overload leaves no backlog.
 - That it takes up 4,096 requests at once and no more, which bounds its memory in a flood.
 - That drops are logged in a line a second at most, and that the lines add up.
+- That the listings are reloaded only for a SIGHUP, and that none is lost. Drawn orders of writes and signals are compared with a plain model, and test/reloads.py changes the file during a reload of a million homes.
 - The socket, reloads (even during startup) and shutdown. test/million_homes.py checks the built server's maps and pages against a plain scan of a million homes, and floods it. test/prices_on_request.py checks them when many of the homes have no price.
 
 ## Speed

@@ -55,9 +55,24 @@ fn load(file: Path) -> Tree {
   }
 }
 
+fn load_again(file: Path, is_for_sighup: Bool) -> Tree {
+  // `on_reload` tries again by itself if the file changed while it was read, which is just when the
+  // feed is likely to be halfway through writing it.
+  if not is_for_sighup {
+    fail settings.invalid("--listings", "it won't be read again until the next SIGHUP")
+  }
+
+  load(file)
+}
+
 // Only the signal says that a new file is complete, so this doesn't watch for changes.
 fn reload_on_sighup(file: Path) {
-  settings.on_reload([file], forever, _ => load(file), tree => Listings.replace(tree))
+  settings.on_reload(
+    [file],
+    forever,
+    is_for_sighup => load_again(file, is_for_sighup),
+    tree => Listings.replace(tree),
+  )
 }
 
 fn next_datagram(socket: net.Socket, allowed: [addr.Net]) -> tasks.Next<Datagram> {
