@@ -20,6 +20,7 @@ const listings_file = """
   4,51.50,-0.12,1200000,2
   5,-16.80,179.90,200000,3
   6,-16.70,-179.90,300000,3
+
   """
 
 const seattle = Query { south: 47.5, west: -122.5, north: 47.7, east: -122.2 }
@@ -233,6 +234,7 @@ const tower_file = """
   5,47.6,-122.3,900000,3
   2,47.7,-122.4,650000,3
   1,51.5,-0.1,800000,4
+
   """
 
 const world = Query { width: 1280, height: 800 }
@@ -393,6 +395,7 @@ const on_request_file = """
   2,51.5,-0.1,,4
   3,-33.9,151.2,0,3
   4,35.7,139.7,1,1
+
   """
 
 fn with_on_request(scenario: fn()) { with_listings(on_request_file, [], scenario) }
@@ -502,6 +505,78 @@ test "the server doesn't start without good listings" {
   scenarios.run(main, autostart: false, files: [("bad.csv", "{one_home}oops\n")], () => {
     result = run_command("--listen 127.0.0.1:8090 --listings {each("bad.csv", "missing.csv")}")
     expect result.exit_code == 2 and result.stdout.is_empty()
+  })
+}
+
+const three_homes = """
+  id,latitude,longitude,bedrooms,price
+  1,47.6,-122.3,2,500000
+  2,51.5,-0.1,4,450000
+  3,-33.9,151.2,3,700000
+
+  """
+
+fn three_homes_through(end: Str) -> Text { three_homes.cut_text(end).0 + end }
+
+fn expect_three_homes(second_price: u32 = 450_000) {
+  expect send(world.bytes()).size == 78 and ask(world).status == 0 and ask(world).total == 3
+  expect pins_on(world) == [(1, 500_000), (2, second_price), (3, 700_000)]
+}
+
+fn expect_no_start(listings: [u8], reason: Str) {
+  scenarios.run(main, autostart: false, files: [("homes.csv", listings)], () => {
+    result = run_command("--listen 127.0.0.1:8090 --listings homes.csv")
+    expect result.exit_code == 2 and result.stdout.is_empty() and result.stderr.contains(reason)
+  })
+}
+
+fn expect_failed_reload(listings: [u8], reason: Str) {
+  with_listings(three_homes, [], () => {
+    since = checkpoint()
+    reload_config([("homes.csv", listings)])
+    expect since.log_lines() is [line]
+      and line.starts_with("reload: failed")
+      and line.contains(reason)
+    expect_three_homes()
+  })
+}
+
+test "a file without its last line break is rejected, at startup and on a reload" {
+  listings: List<u8> = each(
+    concat([three_homes_through(",4,45")]),
+    concat([three_homes_through(",4,")]),
+    concat([three_homes_through("700000")]),
+    concat([three_homes_through("700000"), "\r"]),
+    concat([three_homes_through("id,lat")]),
+    concat([three_homes, "€".bytes[..2]]),
+  )
+  reason = "lacks its last line break, and may be cut short"
+  if each(true, false) {
+    expect_no_start(listings, reason)
+  } else {
+    expect_failed_reload(listings, reason)
+  }
+}
+
+test "a file may have CRLF line endings, or a blank line at its end" {
+  with_listings(
+    each(three_homes.replace("\n", "\r\n"), "{three_homes}\n"),
+    [],
+    () => expect_three_homes(),
+  )
+}
+
+test "a reload logs its number of homes, since a cut between rows can't be seen" {
+  (listings, total, logged): (Text, u32, Str) = each(
+    (three_homes_through("450000\n"), 2, "reload: serving 2 homes"),
+    (three_homes_through("500000\n"), 1, "reload: serving 1 home"),
+    (file_of(1000), 1000, "reload: serving 1000 homes"),
+  )
+  with_listings(three_homes, [], () => {
+    since = checkpoint()
+    reload_config([("homes.csv", listings)])
+    expect since.log_lines() == [logged, "reload: done"] and ask(world).total == total
+    if total == 2 { expect send(world.bytes()).size == 57 }
   })
 }
 

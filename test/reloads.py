@@ -2,6 +2,7 @@
 """Changes the listings while the built server is reloading a million homes."""
 import os
 import pathlib
+import re
 import signal
 import socket
 import struct
@@ -62,6 +63,7 @@ def check_half_written_file(client, server):
     server.send_signal(signal.SIGHUP)
     wait_until(lambda: "reload: done" in LOG.read_text())
     assert ask_for_total(client) == 900_000
+    assert re.findall(r".*\d home.*", LOG.read_text()) == ["reload: serving 900000 homes"]
 
 
 def check_sighup_during_reload(client, server):
