@@ -21,6 +21,7 @@ A *marker* is a pin or a cluster.
 14. A marker's homes with no price come after all those that have one, in either order.
 15. A sender who isn't allowed gets no reply, adds nothing to the log, and holds up my maps no more than an allowed sender's junk would.
 16. The listings are reloaded only for a SIGHUP. One that arrives during a reload gets its own reload.
+17. A file that's cut inside a row is never served.
 
 ## Other rules
 - A cluster is drawn at one of its own homes, and not at their average, so it's never in a lake. The spot is found by going to the half that has more matching homes, again and again, until one spot is left. Each home of a tower counts. A tie goes to the half with the lower longitudes or latitudes, whichever the cut divides.
@@ -40,6 +41,7 @@ A *marker* is a pin or a cluster.
 - The CSV has to be UTF-8, and can't repeat a column's name. Its columns may be in any order, and others are ignored. Its coordinates are rounded to seven decimal places.
 - A SIGHUP that arrives while the server is starting makes it read the listings again once it's listening.
 - A reload fails if the file is changed or replaced while it's being read. Unless another SIGHUP has come, a second `reload: failed` line soon says that it won't be read again until the next one.
+- An accepted reload logs `reload: done` after its number of homes, and a warning if the file has shrunk to under half its size.
 - One reply never mixes the listings from before and after a reload.
 - The server takes up requests as they arrive, up to 4,096 at once. One that isn't finished two seconds later is dropped, and gets no reply. Any more wait in the socket's buffer, for about two seconds at most, or are lost if that's full. The server never sees those that are lost, so the log doesn't count them.
 - Each drop is counted in one line of the log within about a second, as `dropped 1873 requests: too busy to answer in time`, or `dropped a request: …` for just one. Those in the last second before a shutdown may go unlogged.

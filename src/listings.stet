@@ -16,6 +16,17 @@ data Row is csv.Csv {
 // The price is read by itself, since even an optional field refuses a cell of only spaces.
 data PriceCell is csv.Csv { price: u32 }
 
+pub type BadText = no_last_line_break | not_utf8
+
+pub BadText is Shown {
+  fn text(self) -> LogLine {
+    match self {
+      :no_last_line_break => "the file lacks its last line break, and may be cut short"
+      :not_utf8 => "it isn't UTF-8 text"
+    }
+  }
+}
+
 pub data MissingColumn { name: Text }
 
 pub MissingColumn is Shown {
@@ -42,13 +53,17 @@ fn read_price(reader: csv.Reader) -> Price? {
   Price.of(reader.decode<PriceCell>().price)
 }
 
-pub fn parse(text: Str) -> List<Home> {
+pub fn parse(file: [u8]) -> List<Home> {
+  claim if succeeds { file.last() == '\n' }
   claim if succeeds {
     every i in 0..result.size {
       every j in 0..i { result[i].id != result[j].id }
     }
   }
 
+  // What's left of a row can look whole. This comes first, since a cut can also split a character.
+  if not file.ends_with("\n") { fail BadText.no_last_line_break }
+  text = file.utf8() else fail BadText.not_utf8
   var reader = csv.named_reader(text, ','), homes = List<Home>(), ids = Set<u64>()
 
   // Otherwise any file of one line, such as an error message, would pass for a list of no homes.

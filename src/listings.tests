@@ -1,7 +1,7 @@
 const header = "id,latitude,longitude,price,bedrooms\n"
 
-fn failure(text: Str) -> Text {
-  _ = parse(text) catch e { return "{e}" }
+fn failure(file: [u8]) -> Text {
+  _ = parse(file) catch e { return "{e}" }
   "accepted"
 }
 
@@ -29,7 +29,15 @@ test "a file without the price column is rejected, even if it has no rows" {
 test "a file may have no homes" { expect parse(header).is_empty() }
 
 test "a file without the header is rejected, even if it has no rows" {
-  expect failure(each("", "export failed\n")) == "there's no column named id"
+  expect failure(each("\n", "export failed\n")) == "there's no column named id"
+}
+
+test "an empty file lacks its last line break" {
+  expect failure("") == "the file lacks its last line break, and may be cut short"
+}
+
+test "a file that isn't UTF-8 is rejected" {
+  expect failure(concat([header, "€".bytes[..2], "\n"])) == "it isn't UTF-8 text"
 }
 
 test "a bad row rejects the file, and is named by its line" {
@@ -72,7 +80,7 @@ test "wherever a file is cut, it's rejected or gives its first homes unchanged" 
   all_homes = parse(file)
   expect all_homes.size == 3
   for size in 0..file.size {
-    homes = parse(file.first_bytes(size)) catch _ { continue }
+    homes = parse(file.bytes[..size]) catch _ { continue }
     expect homes == all_homes[..homes.size]
   }
 }

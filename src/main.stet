@@ -49,8 +49,8 @@ fn Loaded.tree(self) -> Tree { @current }
 fn Loaded.replace(edit self, take tree: Tree) { @current = tree }
 
 fn load(file: Path) -> Tree {
-  text = io.read_text(file)
-  serving.yielding(() => Tree.new(listings.parse(text))) catch e {
+  bytes = io.read(file)
+  serving.yielding(() => Tree.new(listings.parse(bytes))) catch e {
     fail settings.invalid("--listings", "{e}")
   }
 }
@@ -65,13 +65,23 @@ fn load_again(file: Path, is_for_sighup: Bool) -> Tree {
   load(file)
 }
 
+// A file that's cut between rows looks whole, so the log gives the number of homes.
+fn finish_reload(take tree: Tree) {
+  count = tree.count()
+  Listings.replace(tree)
+  match count {
+    1 => Log.line("reload: serving 1 home")
+    else => Log.line("reload: serving {count} homes")
+  }
+}
+
 // Only the signal says that a new file is complete, so this doesn't watch for changes.
 fn reload_on_sighup(file: Path) {
   settings.on_reload(
     [file],
     forever,
     is_for_sighup => load_again(file, is_for_sighup),
-    tree => Listings.replace(tree),
+    finish_reload,
   )
 }
 

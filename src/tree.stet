@@ -232,6 +232,12 @@ pub type Tree { root: Frozen<Group>? }
 
 pub spec fn Tree.homes(self) -> [Home] { homes_of(@root) }
 
+pub fn Tree.count(self) -> Size {
+  claim result == @homes().size
+
+  if @root is some(group) { group.count } else { 0 }
+}
+
 pub fn Tree.new(take homes: List<Home>, leaf_size: Size = default_leaf_size) -> Tree {
   // No listing is lost or repeated.
   claim is_permutation(result.homes(), old homes)
