@@ -580,6 +580,23 @@ test "a reload logs its number of homes, since a cut between rows can't be seen"
   })
 }
 
+test "a reload that finds no homes fails" {
+  expect_failed_reload(three_homes_through("price\n") + each("", "\n", "\r\n"), "has no homes")
+}
+
+test "the server may start with no homes, and a reload has to bring some" {
+  with_listings(three_homes_through("price\n"), [], () => {
+    expect send(world.bytes()).size == 15 and ask(world).status == 0 and ask(world).total == 0
+
+    since = checkpoint()
+    reload_config([])
+    expect since.was_logged("has no homes") and not since.was_logged("reload: serving")
+
+    reload_config([("homes.csv", three_homes)])
+    expect_three_homes()
+  })
+}
+
 test "a shutdown is prompt and clean" {
   with_server(() => {
     since = checkpoint()
