@@ -39,6 +39,9 @@ Options is cli.Cli { allow as "--allow" }
 
 data Datagram { sender: net.Peer, bytes: List<u8> }
 
+// The server may start with no homes, but nothing may take them all away.
+type NonEmptyTree = Tree where it.count() > 0
+
 // A reload swaps the whole tree, and a request keeps the one that it began with.
 shared port Listings = Loaded { tree, replace }
 
@@ -46,7 +49,7 @@ type Loaded { current: Tree }
 
 fn Loaded.tree(self) -> Tree { @current }
 
-fn Loaded.replace(edit self, take tree: Tree) { @current = tree }
+fn Loaded.replace(edit self, take tree: NonEmptyTree) { @current = tree }
 
 fn load(file: Path) -> Tree {
   bytes = io.read(file)

@@ -614,7 +614,7 @@ SlowListings is Listings {
     Tree.new([])
   }
 
-  fn replace(edit self, take _tree: Tree) {}
+  fn replace(edit self, take _tree: NonEmptyTree) {}
 }
 
 fn serve_slowly(delay: Duration) -> u8 {
