@@ -22,6 +22,7 @@ A *marker* is a pin or a cluster.
 15. A sender who isn't allowed gets no reply, adds nothing to the log, and holds up my maps no more than an allowed sender's junk would.
 16. The listings are reloaded only for a SIGHUP. One that arrives during a reload gets its own reload.
 17. A file that's cut inside a row is never served.
+18. A reload never leaves the server with no homes in place of some.
 
 ## Other rules
 - A cluster is drawn at one of its own homes, and not at their average, so it's never in a lake. The spot is found by going to the half that has more matching homes, again and again, until one spot is left. Each home of a tower counts. A tie goes to the half with the lower longitudes or latitudes, whichever the cut divides.

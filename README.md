@@ -27,7 +27,7 @@ Add a marker's number to open it:
     47.5480, -122.2750: home 108 for 615000, with 3 bedrooms
     47.5612, -122.3870: home 106 for 760000, with 2 bedrooms
 
-- **The listings** are a CSV file with the columns `id`, `latitude`, `longitude` (in degrees), `price` and `bedrooms`. SIGHUP reads it again while the server keeps answering. A bad row or a repeated id rejects the whole file: at startup the server exits with 2, and on a reload it logs why and keeps the old listings until the next SIGHUP.
+- **The listings** are a CSV file with the columns `id`, `latitude`, `longitude` (in degrees), `price` and `bedrooms`. SIGHUP reads it again while the server keeps answering. A bad row or a repeated id rejects the whole file: at startup the server exits with 2, and on a reload it logs why and keeps the old listings until the next SIGHUP. A reload that finds no homes fails too, though the server may start with none.
 - **The file has to end with a line break,** LF or CRLF. Any other may be cut short, and is rejected in the same way. A cut between two rows can't be seen, so each accepted reload logs its number of homes, as in `reload: serving 2 homes`.
 - **The feed should write each file under another name, rename it into place once it's finished, and only then send SIGHUP.** A file that's written in place can be read when it has only some of its rows.
 - **A price that's blank, only spaces or 0 is on request** (see below). Any other bad price, such as `POA` or `-1`, rejects the file, and so do blank bedrooms and a missing `price` column.
@@ -138,6 +138,7 @@ These are proved of the server.
 - With no networks named, the check on senders lets in only 127.0.0.0/8 and ::1. That the server follows its `--allow` flags is only tested.
 - After a datagram from a sender who isn't allowed, it goes on to the next one, and doesn't ask its pool of workers to pause. That maps are then answered in time is only tested, by test/strangers.py.
 - Handling a request never writes to the log, unless it panics.
+- A reload can only put in listings that have at least one home.
 - Listings that are accepted end with a line break and have no repeated id, and building the tree loses or repeats none of them.
 
 A marker's place is proved too. Each marker begins as one of the tree's groups of homes. It's drawn at the spot that's reached by going to the half of that group with more matching homes, again and again. Merging another group into the marker doesn't move it.

@@ -58,18 +58,18 @@ fn load(file: Path) -> Tree {
   }
 }
 
-fn load_again(file: Path, is_for_sighup: Bool) -> Tree {
+fn load_again(file: Path, is_for_sighup: Bool) -> NonEmptyTree {
   // `on_reload` tries again by itself if the file changed while it was read, which is just when the
   // feed is likely to be halfway through writing it.
   if not is_for_sighup {
     fail settings.invalid("--listings", "it won't be read again until the next SIGHUP")
   }
 
-  load(file)
+  NonEmptyTree.of(load(file)) else fail settings.invalid("--listings", "the file has no homes")
 }
 
 // A file that's cut between rows looks whole, so the log gives the number of homes.
-fn finish_reload(take tree: Tree) {
+fn finish_reload(take tree: NonEmptyTree) {
   count = tree.count()
   Listings.replace(tree)
   match count {
