@@ -597,6 +597,40 @@ test "the server may start with no homes, and a reload has to bring some" {
   })
 }
 
+test "a price may be zero in any form, or a whole number with a point and zeros" {
+  (cell, price): (Str, u32) = each(
+    ("0.000", 0),
+    ("-0.000", 0),
+    ("0.", 0),
+    ("0e0", 0),
+    ("0e5", 0),
+    ("0E-8", 0),
+    ("450000.000", 450_000),
+    ("450000.", 450_000),
+    ("4.5e+05", 450_000),
+    ("1000.000", 1000),
+    ("450.00", 450),
+    ("4294967295.000", 4_294_967_295),
+  )
+  with_listings(three_homes.replace("450000", cell), [], () => expect_three_homes(price))
+}
+
+test "the server doesn't start with a price that may mean thousands, or isn't a whole one" {
+  cell = each(
+    "450.000",
+    "1.000",
+    "999.000",
+    "1.250.000",
+    "450000.001",
+    "4294967296.000",
+    "-450000.000",
+    "4.50E+05",
+    ".",
+    "e0",
+  )
+  expect_no_start(three_homes.replace("450000", cell), "price: must be")
+}
+
 test "a shutdown is prompt and clean" {
   with_server(() => {
     since = checkpoint()
