@@ -38,7 +38,7 @@ A *marker* is a pin or a cluster.
 - Longitudes 180 and -180 are one meridian, so a view that ends at either has the homes listed at both. A marker gives its home's longitude as it's listed. A view of the whole world draws 180 at its right edge, and -180 at its left.
 - A marker's box follows my view, and isn't the shortest way around the globe. In a view of the whole world, homes at 179 and -179 have a box from -179 to 179. In any other view, a box can begin at 180 or end at -180.
 - A marker is known only by its 21 bytes. If a reload changes its homes and leaves those the same, its pages go on with the new homes, after the price and id that I send.
-- A price is a whole number from 1 to 4,294,967,295, in one currency. Any way of writing 0, such as `0.0`, means that it's on request. A tab isn't a space, so a price of just a tab rejects the file. Bedrooms are a whole number up to 255, and every home needs them.
+- A price is a whole number from 1 to 4,294,967,295, in one currency. Spaces and tabs around it are ignored, but a price of just a tab rejects the file. Unless it's zero, a price with a sign or an exponent is read as the CSV library reads it, so `+450000.00` and `4.5e+05` load, and `+450000.000` and `4.50E+05` don't. `0450.000` is rejected as `450.000` is. Bedrooms are a whole number up to 255, and every home needs them.
 - The CSV has to be UTF-8, and can't repeat a column's name. Its columns may be in any order, and others are ignored. Its coordinates are rounded to seven decimal places.
 - A SIGHUP that arrives while the server is starting makes it read the listings again once it's listening.
 - A reload fails if the file is changed or replaced while it's being read. Unless another SIGHUP has come, a second `reload: failed` line soon says that it won't be read again until the next one.

@@ -30,7 +30,8 @@ Add a marker's number to open it:
 - **The listings** are a CSV file with the columns `id`, `latitude`, `longitude` (in degrees), `price` and `bedrooms`. SIGHUP reads it again while the server keeps answering. A bad row or a repeated id rejects the whole file: at startup the server exits with 2, and on a reload it logs why and keeps the old listings until the next SIGHUP. A reload that finds no homes fails too, though the server may start with none.
 - **The file has to end with a line break,** LF or CRLF. Any other may be cut short, and is rejected in the same way. A cut between two rows can't be seen, so each accepted reload logs its number of homes, as in `reload: serving 2 homes`.
 - **The feed should write each file under another name, rename it into place once it's finished, and only then send SIGHUP.** A file that's written in place can be read when it has only some of its rows.
-- **A price that's blank, only spaces or 0 is on request** (see below). Any other bad price, such as `POA` or `-1`, rejects the file, and so do blank bedrooms and a missing `price` column.
+- **A price that's blank, only spaces or 0 is on request** (see below). Any other bad price, such as `POA` or `-1`, rejects the file, and so do blank bedrooms and a missing `price` column. Zero may have any sign, point or exponent, as in `-0.000` or `0E-8`.
+- **A price's digits may be followed by a point and zeros,** as in `450000.000` or `450000.`. The one exception is 1 to 999 with exactly three zeros, such as `450.000`. That's how much of Europe writes 450,000, so it rejects the file.
 - **Only this machine is answered,** unless you name the web tier's networks, as in `--allow 10.1.0.0/16 --allow 127.0.0.0/8`. Replies are much larger than requests and UDP senders can be forged, so keep the port off the internet.
 - **The web tier should choose the marker's size and the byte limit itself, and cap the width and height that a browser reports.** The server answers any sizes, and a stretched screen with tiny markers can take it a second (see Speed).
 
@@ -151,7 +152,7 @@ Where those proofs stop:
 - **The proofs say what a reply holds, and not that it's sent.** That a request ends, without a panic and in time, is only tested. Indexes and arithmetic that aren't proved safe are checked at run time, where a failure ends only that request.
 
 The rest is only tested:
-- Reading the CSV: that each row becomes a home with that row's values, which prices are on request, that a bad value rejects the file, and that a file that's cut anywhere is rejected or gives its first homes unchanged.
+- Reading the CSV: that each row becomes a home with that row's values, how prices may be written and which are on request, that a bad value rejects the file, and that a file that's cut anywhere is rejected or gives its first homes unchanged.
 - Which homes share a cluster: that the most spread-out group opens first, that only overlapping markers are merged, and that full detail leaves no home far from a marker. The search for the nearest marker to merge into is proved, but not the use of its answer.
 - For a marker's place, how a group of more than 64 listings is cut into halves, and that a tie between those goes to the western or southern one. Both are compared with a plain model.
 - That the order of the file's rows never changes a map or a page.
