@@ -48,15 +48,15 @@ const padding = ascii_set(" \t")
 
 // This goes by the digits, since a tiny number such as 1e-400 is also 0 as a float.
 fn is_zero(number: Str) -> Bool {
-  before_exponent = number.cut('e').0.cut('E').0
-  not before_exponent.bytes.any(byte => byte is '1'..='9') and number.to_float() is not none
+  after_zeros = number.bytes.first_where(byte => byte is '1'..='9' | 'e' | 'E')
+  after_zeros is none | some('e' | 'E') and number.to_float() is not none
 }
 
-// Reads digits, which may be followed by a point and then by nothing but zeros.
-fn whole_price(number: Str) -> Price? {
+// Reads digits that are followed by a point, and then by nothing but zeros.
+fn price_with_point(number: Str) -> Price? {
   (digits, fraction) = number.cut('.')
+  zeros = try fraction
   price = try Price.of(try digits.to_u64())
-  zeros = fraction else return price
 
   // In much of Europe, 450.000 is 450,000.
   may_be_thousands = price <= 999 and zeros.size == 3
@@ -68,8 +68,10 @@ fn read_price(reader: csv.Reader) -> Price? {
   cell = reader.get("price") else panic("the header was checked")
   if cell.bytes.all(byte => byte == ' ') { return none }
 
+  // Most prices are plain digits, which are the quickest to read.
+  if cell.to_u64() is some(digits) and Price.of(digits) is some(price) { return price }
   number = cell.trim_chars(padding)
-  if whole_price(number) is some(price) { return price }
+  if price_with_point(number) is some(price) { return price }
   if is_zero(number) { return none }
 
   // The library reads a few other forms, such as 4.5e+05, and says what's wrong with the rest.
