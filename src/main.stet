@@ -88,7 +88,7 @@ fn reload_on_sighup(file: Path) {
   )
 }
 
-fn next_datagram(socket: net.Socket, allowed: [addr.Net]) -> tasks.Next<Datagram> {
+fn next_datagram(socket: net.Socket, allowed: [addr.Net]) -> tasks.Next<Datagram> uses Udp.receive {
   // Only an allowed sender's datagram is taken up, and it's marked with that sender.
   claim if result is :ok(datagram) {
     datagram.sender.endpoint() is some(endpoint)
@@ -96,8 +96,10 @@ fn next_datagram(socket: net.Socket, allowed: [addr.Net]) -> tasks.Next<Datagram
       and any Udp.receive returned :ok(_, sender) { sender == datagram.sender }
   }
 
-  // The pool pauses after a `:not_yet`, so no datagram may cause one, whoever sent it.
+  // The pool pauses after a `:not_yet` and ends after a `:done`, so no datagram may cause either,
+  // whoever sent it. Nothing else is waited for.
   claim if result is :not_yet { last Udp.receive returned :refused | :timed_out }
+  claim if result is :done { last Udp.receive returned :closed | :canceled | :malformed }
 
   loop {
     // A page's request is the longer kind.
