@@ -137,7 +137,7 @@ These are proved of a page's bytes, in the same way.
 These are proved of the server.
 - It sends nothing but those replies, each from one version of the listings. Handling a request sends one at most, to its sender.
 - With no networks named, the check on senders lets in only 127.0.0.0/8 and ::1. That the server follows its `--allow` flags is only tested.
-- After a datagram from a sender who isn't allowed, it goes on to the next one, and doesn't ask its pool of workers to pause. That maps are then answered in time is only tested, by test/strangers.py.
+- After a datagram from a sender who isn't allowed, it goes straight on to receive the next one. That maps are then answered in time is only tested, by test/strangers.py.
 - Handling a request never writes to the log, unless it panics.
 - A reload can only put in listings that have at least one home.
 - Listings that are accepted end with a line break and have no repeated id, and building the tree loses or repeats none of them.
