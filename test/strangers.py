@@ -3,6 +3,7 @@
 import contextlib
 import os
 import pathlib
+import random
 import select
 import signal
 import socket
@@ -94,6 +95,27 @@ def check_padded_requests(client):
     assert client.recv(1200) == header + LONDON[:8] * 2 + LONDON + b"\4"
 
 
+def is_request(datagram):
+    return (datagram[:4], len(datagram)) in [(b"MAP?", 42), (b"LST?", 79)]
+
+
+def check_any_datagram(client, stranger):
+    """Tries every short size and a sample of the rest, each with several kinds of contents."""
+    rng = random.Random(1)
+    edges = [2**power + step for power in range(8, 16) for step in (-1, 0, 1)]
+    for size in [*range(200), *edges, *rng.sample(range(200, 65_507), 100), 65_507]:
+        for start in [b"", REQUEST, PAGE_REQUEST, b"MAP!", b"LST!", REQUEST * 2]:
+            datagram = (start + rng.randbytes(size))[:size]
+            stranger.sendto(datagram, ADDRESS)
+            if not is_request(datagram):
+                client.send(datagram)
+
+            # Waiting for a map also keeps the socket's buffer from overflowing.
+            client.send(REQUEST)
+            assert is_answered(client, 10), f"no map after {size} bytes that begin {start}"
+            assert LOG.read_text() == "", f"{size} bytes that begin {start}: {LOG.read_text()}"
+
+
 def reload(server):
     server.send_signal(signal.SIGHUP)
     deadline = time.monotonic() + 10
@@ -111,6 +133,9 @@ def main():
         sys.exit(0)
 
     pathlib.Path("homes.csv").write_text(LISTINGS)
+    with serving(stranger) as (_, client):
+        check_any_datagram(client, stranger)
+
     with serving(stranger) as (_, client):
         for junk in [b"x", b"", REQUEST]:
             check_burst(client, stranger, junk)
