@@ -24,6 +24,8 @@ A *marker* is a pin or a cluster.
 16. The listings are reloaded only for a SIGHUP. One that arrives during a reload gets its own reload.
 17. A file that's cut inside a row is never served.
 18. A reload never empties the listings.
+19. A datagram that isn't a request gets no reply and adds nothing to the log, whatever its size and whoever sent it. That includes a long one that begins with a whole request.
+20. A flood of long junk doesn't grow the server's memory.
 
 ## Other rules
 - A cluster is drawn at one of its own homes, and not at their average, so it's never in a lake. The spot is found by going to the half that has more matching homes, again and again, until one spot is left. Each home of a tower counts. A tie goes to the half with the lower longitudes or latitudes, whichever the cut divides.
@@ -44,6 +46,7 @@ A *marker* is a pin or a cluster.
 - A SIGHUP that arrives while the server is starting makes it read the listings again once it's listening.
 - A reload fails if the file is changed or replaced while it's being read. Unless another SIGHUP has come, a second `reload: failed` line soon says that it won't be read again until the next one.
 - An accepted reload logs `reload: done` after its number of homes, and a warning if the file has shrunk to under half its size.
+- A reply comes from the address that its request was sent to, unless nothing can be sent from there, as with a broadcast address.
 - One reply never mixes the listings from before and after a reload.
 - The server takes up requests as they arrive, up to 4,096 at once. One that isn't finished two seconds later is dropped, and gets no reply. Any more wait in the socket's buffer, for about two seconds at most, or are lost if that's full. The server never sees those that are lost, so the log doesn't count them.
 - Each drop is counted in one line of the log within about a second, as `dropped 1873 requests: too busy to answer in time`, or `dropped a request: …` for just one. Those in the last second before a shutdown may go unlogged.

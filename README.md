@@ -37,7 +37,7 @@ Add a marker's number to open it:
 
 ## The protocol
 
-A request is one datagram, of 42 bytes for a map or 79 for a page of a marker's homes, and anything else is ignored. Numbers are big-endian, coordinates are in ten-millionths of a degree, and every range includes both ends. Requests change nothing, so if a reply is lost, ask again.
+A request is one datagram, of 42 bytes for a map or 79 for a page of a marker's homes, and anything else is ignored, whatever its size: it gets no reply, and isn't logged. Numbers are big-endian, coordinates are in ten-millionths of a degree, and every range includes both ends. Requests change nothing, so if a reply is lost, ask again.
 
 ### A map
 
@@ -135,7 +135,7 @@ These are proved of a page's bytes, in the same way.
 - The box is the tightest around the marker's homes, going east across the view. A map of it with the same filters is answered, and includes them all.
 
 These are proved of the server.
-- It sends nothing but those replies, each from one version of the listings. Handling a request sends one at most, to its sender.
+- It sends nothing but those replies, each from one version of the listings. Handling a request sends one at most, to its sender. It's sent from the address that the request came to, and the system only picks another if that fails.
 - With no networks named, the check on senders lets in only 127.0.0.0/8 and ::1. That the server follows its `--allow` flags is only tested.
 - After a datagram from a sender who isn't allowed, it goes straight on to receive the next one. That maps are then answered in time is only tested, by test/strangers.py.
 - Handling a request never writes to the log, unless it panics.
@@ -159,6 +159,7 @@ The rest is only tested:
 - That a page of a million-home cluster takes at most twice as long as a filtered map of them all.
 - That a higher limit keeps every marker's place, and that status 1 means there really are more markers.
 - That each datagram is handled just once, and as it arrived.
+- That the runtime logs nothing of its own for junk of any size, which no claim can see. test/strangers.py checks the built server's log.
 - That a request is dropped after two seconds, both in a simulation and by freezing the built server, and that an overload leaves no backlog.
 - That it takes up 4,096 requests at once and no more, which bounds its memory in a flood.
 - That drops are logged in a line a second at most, and that the lines add up.

@@ -9,6 +9,7 @@ import io
 import net { Reload }
 import serving
 import settings
+import sockets { Datagrams }
 import tasks
 import ./answer
 import ./drops { Drops }
@@ -26,7 +27,9 @@ const request_timeout = 2s
 const max_requests_in_progress = 4096
 
 // Only `handle_datagram` sends anything, so its claims cover every datagram that leaves.
-claim never uses Udp except [net.listen_udp, Udp.receive, handle_datagram]
+// `Udp.receive` is ruled out too. It logs a datagram that's over its limit, and with a limit that
+// none can pass, it copies so much of a flood that requests are lost.
+claim never uses Udp except [net.listen_udp, Datagrams.receive, handle_datagram]
 
 data Options {
   listen: net.Address,  // where requests arrive
@@ -37,7 +40,7 @@ data Options {
 
 Options is cli.Cli { allow as "--allow" }
 
-data Datagram { sender: net.Peer, bytes: List<u8> }
+data Datagram { sender: net.Peer, sent_to: net.Peer, bytes: List<u8> }
 
 // The server may start with no homes, but nothing may take them all away.
 type NonEmptyTree = Tree where it.count() > 0
@@ -88,39 +91,70 @@ fn reload_on_sighup(file: Path) {
   )
 }
 
-fn next_datagram(socket: net.Socket, allowed: [addr.Net]) -> tasks.Next<Datagram> uses Udp.receive {
-  // Only an allowed sender's datagram is taken up, and it's marked with that sender.
+fn next_datagram(socket: net.Socket, allowed: [addr.Net]) -> tasks.Next<Datagram>
+    uses Datagrams.receive {
+  // Only an allowed sender's datagram is taken up, and it's marked with both of its addresses.
   claim if result is :ok(datagram) {
     datagram.sender.endpoint() is some(endpoint)
       and senders.is_allowed(endpoint.address, allowed)
-      and any Udp.receive returned :ok(_, sender) { sender == datagram.sender }
+      and any Datagrams.receive returned :ok(received) {
+        received.sender == datagram.sender and received.sent_to == datagram.sent_to
+      }
   }
 
   // The pool pauses after a `:not_yet` and ends after a `:done`, so no datagram may cause either,
   // whoever sent it. Nothing else is waited for.
-  claim if result is :not_yet { last Udp.receive returned :refused | :timed_out }
-  claim if result is :done { last Udp.receive returned :closed | :canceled | :malformed }
+  claim if result is :not_yet {
+    last Datagrams.receive returned :failed(:refused) | :timed_out
+  }
+
+  claim if result is :done {
+    last Datagrams.receive returned :failed(_) | :canceled | :malformed
+      and not last Datagrams.receive returned :failed(:refused)
+  }
 
   loop {
-    // A page's request is the longer kind.
+    // A page's request is the longer kind. Anything longer is dropped whole.
     var bytes = List<u8>()
-    match Udp.receive(socket, edit bytes, protocol.page_request_size) {
-      :ok(_, sender) => {
-        endpoint = sender.endpoint() else continue
-        if senders.is_allowed(endpoint.address, allowed) { return :ok(Datagram { sender, bytes }) }
+    match Datagrams.receive(socket, edit bytes, protocol.page_request_size) {
+      :ok(received) => {
+        endpoint = received.sender.endpoint() else continue
+        if senders.is_allowed(endpoint.address, allowed) {
+          return :ok(Datagram { sender: received.sender, sent_to: received.sent_to, bytes })
+        }
       }
-      :refused | :timed_out => return :not_yet
-      :closed | :canceled | :malformed => return :done
+      :failed(:refused) | :timed_out => return :not_yet
+      :failed(_) | :canceled | :malformed => return :done
     }
+  }
+}
+
+// A reply that can't be sent is like one that's lost on the way: the client asks again.
+fn send_reply(socket: net.Socket, request: Datagram, reply: [u8]) {
+  // One datagram leaves at most, since the second way is only tried if the first sent nothing.
+  claim never uses Udp except [Datagrams.reply_from, Udp.reply]
+  claim Datagrams.reply_from.calls.size <= 1 and Udp.reply.calls.size <= 1
+  claim before Datagrams.reply_from(_, to, at, bytes) {
+    to == request.sender and at == request.sent_to and bytes == reply
+  }
+
+  claim before Udp.reply(_, to, bytes) {
+    to == request.sender and bytes == reply and Datagrams.reply_from returned :failed(_)
+  }
+
+  // A connected client only hears the address that it asked at. Nothing can be sent from a
+  // broadcast address, so there the system picks one.
+  if Datagrams.reply_from(socket, request.sender, request.sent_to, reply) is :failed(_) {
+    _ = Udp.reply(socket, request.sender, reply)
   }
 }
 
 fn handle_datagram(socket: net.Socket, datagram: Datagram) {
   // The sender gets one datagram at most, which is the reply from one version of the listings.
-  claim never uses Udp except [Udp.reply]
-  claim Udp.reply.calls.size <= 1
-  claim before Udp.reply(_, to, bytes) {
-    to == datagram.sender
+  claim never uses Udp except [send_reply]
+  claim send_reply.calls.size <= 1
+  claim before send_reply(_, request, bytes) {
+    request == datagram
       and any Listings.tree returned tree {
         answer.reply_to(datagram.bytes, tree) is some(reply) and reply == bytes
       }
@@ -134,8 +168,7 @@ fn handle_datagram(socket: net.Socket, datagram: Datagram) {
   })
 
   match outcome {
-    // A reply that can't be sent is like one that's lost on the way: the client asks again.
-    some(some(reply)) => _ = Udp.reply(socket, datagram.sender, reply)
+    some(some(reply)) => send_reply(socket, datagram, reply)
     some(none) => {}
     none => if not tasks.is_canceled() { Drops.add() }
   }
@@ -146,6 +179,12 @@ fn serve(socket: net.Socket, allowed: [addr.Net]) -> Bool {
   // Senders choose how many requests there are, so taking one up never writes to the log.
   claim never uses Log except [drops.log_each_second]
 
+  // Without this option, a datagram doesn't say which of the machine's addresses it was sent to.
+  claim before Datagrams.receive(_) {
+    Datagrams.set_option(what: :packet_info, value: :on) returned :done
+  }
+
+  if Datagrams.set_option(socket, :packet_info, :on) is not :done { return false }
   with Drops = drops.Unlogged() {
     tasks.cancel_when(
       () => tasks.workers<Datagram>(

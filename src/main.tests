@@ -690,19 +690,25 @@ test "a request for a page is dropped and logged if it takes two seconds" {
 // No reply can be sent, so a request that's taken up stays in progress.
 type StuckReplies {}
 
-StuckReplies is Udp {
-  fn reply(self, _socket: net.Socket, _to: net.Peer, _bytes: [u8]) -> Udp.reply {
+StuckReplies is Datagrams {
+  fn reply_from(
+    self,
+    _socket: net.Socket,
+    _to: net.Peer,
+    _at: net.Peer,
+    _bytes: [u8],
+  ) -> Datagrams.reply_from {
     _ = tasks.sleep(forever)
     :timed_out
   }
 
-  forward listen, connect, connect_public, write, write_all, send, send_public
-  forward receive, receive_now, reply_all, close
+  forward open, set_option, get_option, bind, connect, listen, accept, local_address, accept_sender
+  forward set_permissions, join_multicast, leave_multicast, send, send_path, receive, receive_local
 }
 
 fn serve_without_replying() -> u8 {
   socket = net.listen_udp("127.0.0.1", 8090) catch _ { return 1 }
-  with Listings = Loaded { current: Tree.new([]) }, Udp = StuckReplies {} {
+  with Listings = Loaded { current: Tree.new([]) }, Datagrams = StuckReplies {} {
     if serve(socket, []) { 0 } else { 1 }
   }
 }
