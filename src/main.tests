@@ -687,6 +687,20 @@ test "a request for a page is dropped and logged if it takes two seconds" {
   )
 }
 
+test "junk isn't logged as a dropped request, however busy the server is" {
+  request = Query {}.bytes()
+  junk: List<u8> = each(concat(["x"]), concat([request, "x"]), concat(["MAP!", request[4..]]))
+  scenarios.run(
+    () => serve_slowly(2100ms),
+    () => {
+      udp_connect_to("web", 8090)
+      since = checkpoint()
+      expect write_bytes("web", junk, 10s).bytes().is_empty()
+      expect since.log_lines().is_empty()
+    },
+  )
+}
+
 // No reply can be sent, so a request that's taken up stays in progress.
 type StuckReplies {}
 
