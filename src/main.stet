@@ -17,6 +17,7 @@ import ./listings
 import ./protocol
 import ./senders
 import ./tree { Tree }
+import ./wire
 
 // By now the house hunter has moved on, and the work would only hold up newer requests.
 const request_timeout = 2s
@@ -40,7 +41,9 @@ data Options {
 
 Options is cli.Cli { allow as "--allow" }
 
-data Datagram { sender: net.Peer, sent_to: net.Peer, bytes: List<u8> }
+// Only a request is taken up, so junk can't wait for a helper thread, or be counted as a drop.
+type Datagram { sender: net.Peer, sent_to: net.Peer, bytes: List<u8> }
+  claim wire.is_request(@bytes) or wire.is_page_request(@bytes)
 
 // The server may start with no homes, but nothing may take them all away.
 type NonEmptyTree = Tree where it.count() > 0
@@ -178,6 +181,7 @@ fn handle_datagram(socket: net.Socket, datagram: Datagram) {
 fn serve(socket: net.Socket, allowed: [addr.Net]) -> Bool {
   // Senders choose how many requests there are, so taking one up never writes to the log.
   claim never uses Log except [drops.log_each_second]
+  claim never uses Drops.add except [handle_datagram]
 
   // Without this option, a datagram doesn't say which of the machine's addresses it was sent to.
   claim before Datagrams.receive(_) {
