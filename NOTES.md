@@ -24,7 +24,7 @@ A *marker* is a pin or a cluster.
 16. The listings are reloaded only for a SIGHUP. One that arrives during a reload gets its own reload.
 17. A file that's cut inside a row is never served.
 18. A reload never empties the listings.
-19. A datagram that isn't a request gets no reply and adds nothing to the log, whatever its size and whoever sent it. That includes a long one that begins with a whole request.
+19. A datagram that isn't a request gets no reply and adds nothing to the log, whatever its size and whoever sent it. That includes a long one that begins with a whole request, and junk that arrives during an overload.
 20. A flood of long junk doesn't grow the server's memory.
 
 ## Other rules

@@ -137,7 +137,8 @@ These are proved of a page's bytes, in the same way.
 These are proved of the server.
 - It sends nothing but those replies, each from one version of the listings. Handling a request sends one at most, to its sender. It's sent from the address that the request came to, and the system only picks another if that fails.
 - With no networks named, the check on senders lets in only 127.0.0.0/8 and ::1. That the server follows its `--allow` flags is only tested.
-- After a datagram from a sender who isn't allowed, it goes straight on to receive the next one. That maps are then answered in time is only tested, by test/strangers.py.
+- Only a request from an allowed sender is taken up, so nothing else can be counted as a dropped request.
+- After junk, or a datagram from a sender who isn't allowed, it goes straight on to receive the next one. That maps are then answered in time is only tested, by test/strangers.py.
 - Handling a request never writes to the log, unless it panics.
 - A reload can only put in listings that have at least one home.
 - Listings that are accepted end with a line break and have no repeated id, and building the tree loses or repeats none of them.
@@ -158,7 +159,7 @@ The rest is only tested:
 - That the order of the file's rows never changes a map or a page.
 - That a page of a million-home cluster takes at most twice as long as a filtered map of them all.
 - That a higher limit keeps every marker's place, and that status 1 means there really are more markers.
-- That each datagram is handled just once, and as it arrived.
+- That each allowed request is handled, just once and as it arrived.
 - That the runtime logs nothing of its own for junk of any size, which no claim can see. test/strangers.py checks the built server's log.
 - That a request is dropped after two seconds, both in a simulation and by freezing the built server, and that an overload leaves no backlog.
 - That it takes up 4,096 requests at once and no more, which bounds its memory in a flood.

@@ -122,7 +122,7 @@ fn next_datagram(socket: net.Socket, allowed: [addr.Net]) -> tasks.Next<Datagram
     match Datagrams.receive(socket, edit bytes, protocol.page_request_size) {
       :ok(received) => {
         endpoint = received.sender.endpoint() else continue
-        if senders.is_allowed(endpoint.address, allowed) {
+        if senders.is_allowed(endpoint.address, allowed) and protocol.is_any_request(bytes) {
           return :ok(Datagram { sender: received.sender, sent_to: received.sent_to, bytes })
         }
       }

@@ -196,6 +196,13 @@ fn read_page_request(edit fields: cursor.Cursor) -> PageRequest {
   }
 }
 
+// Whether it's a request of either kind, even one that will be refused.
+pub fn is_any_request(datagram: [u8]) -> Bool {
+  claim result == (wire.is_request(datagram) or wire.is_page_request(datagram))
+
+  parse_request(datagram) is not none or parse_page_request(datagram) is not none
+}
+
 pub spec fn is_as_asked(paging: Paging, asked: AskedPage) -> Bool {
   0 <= min(asked.byte_limit, 65_507) - (31 + 21 * paging.max_homes) < 21
     and asked.order == (if paging.order is :cheapest_first { 0 } else { 1 })
