@@ -1,8 +1,7 @@
 # Notes
 
 ## Open questions about the spec
-- **Should `+450000.000` load?** The ticket allows a sign on zero, and otherwise speaks only of digits, a point and zeros. So it rejects the file, though `+450000.00` loads.
-- **Should a reload of a file of no bytes speak of the line break?** It does at startup. On a reload, the library that handles SIGHUP refuses the file first, and logs that it's empty. The old listings stay. Its advice to put in a blank line doesn't apply here.
+None.
 
 ## Rules that must always hold
 A *marker* is a pin or a cluster.
@@ -41,10 +40,11 @@ A *marker* is a pin or a cluster.
 - Longitudes 180 and -180 are one meridian, so a view that ends at either has the homes listed at both. A marker gives its home's longitude as it's listed. A view of the whole world draws 180 at its right edge, and -180 at its left.
 - A marker's box follows my view, and isn't the shortest way around the globe. In a view of the whole world, homes at 179 and -179 have a box from -179 to 179. In any other view, a box can begin at 180 or end at -180.
 - A marker is known only by its 21 bytes. If a reload changes its homes and leaves those the same, its pages go on with the new homes, after the price and id that I send.
-- A price is a whole number from 1 to 4,294,967,295, in one currency. Spaces and tabs around it are ignored, but a price of just a tab rejects the file. Unless it's zero, a price with a sign or an exponent is read as the CSV library reads it, so `4.5e+05` loads and `4.50E+05` doesn't. `0450.000` is rejected as `450.000` is. Bedrooms are a whole number up to 255, and every home needs them.
+- A price is a whole number from 1 to 4,294,967,295, in one currency. Spaces and tabs around it are ignored, but a price of just a tab rejects the file. Unless it's zero, a price with a sign or an exponent is read as the CSV library reads it, so `4.5e+05` and `+450000.00` load, and `4.50E+05` and `+450000.000` don't. `0450.000` is rejected as `450.000` is. Bedrooms are a whole number up to 255, and every home needs them.
 - The CSV has to be UTF-8, and can't repeat a column's name. Its columns may be in any order, and others are ignored. Its coordinates are rounded to seven decimal places. Stray quotes that make valid CSV are read as CSV, even if that puts several rows in one cell.
 - A SIGHUP that arrives while the server is starting makes it read the listings again once it's listening.
 - A reload fails if the file is changed or replaced while it's being read. Unless another SIGHUP has come, a second `reload: failed` line soon says that it won't be read again until the next one.
+- A reload of a file of no bytes fails, and the old listings stay. The log may say either that it's empty or that it lacks its last line break.
 - An accepted reload logs `reload: done` after its number of homes, and a warning if the file has shrunk to under half its size.
 - A reply comes from the address that its request was sent to, unless nothing can be sent from there, as with a broadcast address.
 - One reply never mixes the listings from before and after a reload.

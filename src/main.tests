@@ -584,6 +584,8 @@ test "a reload that finds no homes fails" {
   expect_failed_reload(three_homes_through("price\n") + each("", "\n", "\r\n"), "has no homes")
 }
 
+test "a reload of a file of no bytes fails, for whichever reason" { expect_failed_reload([], "") }
+
 test "the server may start with no homes, and a reload has to bring some" {
   with_listings(three_homes_through("price\n"), [], () => {
     expect send(world.bytes()).size == 15 and ask(world).status == 0 and ask(world).total == 0
@@ -610,6 +612,7 @@ test "a price may be zero in any form, or a whole number with a point and zeros"
     ("4.5e+05", 450_000),
     ("1000.000", 1000),
     ("450.00", 450),
+    ("+450000.00", 450_000),
     ("4294967295.000", 4_294_967_295),
   )
   with_listings(three_homes.replace("450000", cell), [], () => expect_three_homes(price))
@@ -624,6 +627,7 @@ test "the server doesn't start with a price that may mean thousands, or isn't a 
     "450000.001",
     "4294967296.000",
     "-450000.000",
+    "+450000.000",
     "4.50E+05",
     ".",
     "e0",
