@@ -1,17 +1,11 @@
 #!/usr/bin/env python3
 """Runs the built server on a million homes, and checks its replies against a plain scan."""
-import contextlib
 import math
 import os
-import pathlib
 import random
-import re
-import select
-import signal
 import socket
 import struct
 import subprocess
-import time
 
 ADDRESS = ("127.0.0.1", int(os.environ["PORT"]))
 DEGREE = 10_000_000
@@ -132,152 +126,6 @@ def check_pages(client, homes, bedrooms):
                 assert exchange(client, asked) == expected
 
 
-def check_page_speed(client):
-    """A page from the middle is the slowest. Each request's best time leaves out other load."""
-    filtered = request(WORLD, ANY_PRICE, (1, 5), (1280, 800, 32), 36)
-    requests = [filtered]
-    for map_request in [filtered, request(WORLD, ANY_PRICE, ANY_BEDROOMS, (1280, 800, 32), 36)]:
-        cluster = exchange(client, map_request)[HEADER_SIZE:]
-        requests.append(page_request(map_request, cluster, 0, (440_000, 0), 1200))
-
-    def seconds_for(datagram):
-        start = time.monotonic()
-        assert exchange(client, datagram)[8] == 1
-        return time.monotonic() - start
-
-    rounds = [[seconds_for(datagram) for datagram in requests] for _ in range(30)]
-    for_map, *for_pages = map(min, zip(*rounds))
-    assert max(for_pages) <= 2 * for_map, f"pages took {for_pages} s, and the map {for_map} s"
-
-
-def ask_for_total(client):
-    client.send(request(WORLD, ANY_PRICE, ANY_BEDROOMS, (1280, 800, 32), 1200))
-    return int.from_bytes(client.recv(1 << 16)[9:13], "big")
-
-
-def check_recovery_from_flood(client):
-    with socket.socket(socket.AF_INET, socket.SOCK_DGRAM) as flooder:
-        for _ in range(100):
-            flooder.sendto(request(WORLD, ANY_PRICE, (1, 5), (1280, 800, 32), 1200), ADDRESS)
-
-    client.settimeout(3)
-    for _ in range(10):
-        try:
-            assert ask_for_total(client) == 1_000_001
-            return
-        except socket.timeout:
-            pass  # A busy server may drop a request.
-    raise AssertionError("the server didn't recover")
-
-
-def check_replies_are_fresh(degrees):
-    """Overloads the server with a mix of requests. It may drop them, but not answer them late."""
-    rng, view = random.Random(2), [edge * DEGREE for edge in degrees]
-    quick = request(view, ANY_PRICE, ANY_BEDROOMS, (1280, 800, 32), 1200)
-    filtered = request(view, ANY_PRICE, (1, 5), (1280, 800, 32), 1200)
-    slowest = request(view, ANY_PRICE, ANY_BEDROOMS, (1, 3000, 1), 65_535)
-    start, sent_at, waits = time.monotonic(), [], []
-    with socket.socket(socket.AF_INET, socket.SOCK_DGRAM) as client:
-        while (now := time.monotonic() - start) < 7:
-            while len(sent_at) < now * 500:
-                [chosen] = rng.choices([quick, filtered, slowest], [100, 100, 1])
-                client.sendto(chosen[:4] + len(sent_at).to_bytes(4, "big") + chosen[8:], ADDRESS)
-                sent_at.append(time.monotonic())
-            if select.select([client], [], [], 0.002)[0]:
-                number = int.from_bytes(client.recv(1 << 16)[4:8], "big")
-                waits.append(time.monotonic() - sent_at[number])
-
-    # The limit is two seconds. The rest allows for this script sharing the cores with the server.
-    assert max(waits) < 3.5, f"a reply came after {max(waits):.1f} s"
-
-
-def check_no_backlog(client):
-    """Sends half a minute's work at once, which should all be done or dropped in two seconds."""
-    with socket.socket(socket.AF_INET, socket.SOCK_DGRAM) as flooder:
-        for _ in range(3000):
-            flooder.sendto(request(WORLD, ANY_PRICE, (1, 5), (1280, 800, 32), 1200), ADDRESS)
-
-    time.sleep(4)
-    client.settimeout(3)
-    assert ask_for_total(client) == 1_000_001
-
-
-def read_log():
-    return pathlib.Path("server.log").read_text().splitlines()
-
-
-def count_dropped(lines):
-    """Adds up log lines, which all have to be about dropped requests."""
-    pattern = r"dropped (?:a request|([1-9]\d+|[2-9]) requests): too busy to answer in time"
-    matches = [re.fullmatch(pattern, line) for line in lines]
-    assert all(matches), lines
-    return sum(int(match[1] or 1) for match in matches)
-
-
-@contextlib.contextmanager
-def checking_log_rate():
-    """Checks that the log only gains a line a second, about dropped requests."""
-    start, earlier = time.monotonic(), len(read_log())
-    yield
-    lines, seconds = read_log()[earlier:], time.monotonic() - start
-    assert len(lines) <= seconds + 1, f"{len(lines)} lines in {seconds:.1f} s"
-    assert count_dropped(lines) > 0
-
-
-def check_drops_add_up(degrees):
-    """Sends minutes of work and then nothing. Each request is answered or counted in the log."""
-    view, earlier = [edge * DEGREE for edge in degrees], len(read_log())
-    with socket.socket(socket.AF_INET, socket.SOCK_DGRAM) as client:
-        for _ in range(300):
-            client.sendto(request(view, ANY_PRICE, ANY_BEDROOMS, (1, 3000, 1), 65_535), ADDRESS)
-
-        answered, deadline = 0, time.monotonic() + 10
-        while (accounted := answered + count_dropped(read_log()[earlier:])) != 300:
-            assert accounted < 300 and time.monotonic() < deadline, f"{accounted} of 300"
-            if select.select([client], [], [], 0.01)[0]:
-                client.recv(1 << 16)
-                answered += 1
-
-
-def cpu_ticks(process):
-    with open(f"/proc/{process.pid}/stat") as file:
-        return sum(map(int, file.read().split()[13:15]))
-
-
-def check_timeout(client, server, degrees):
-    """Freezes the server early in its slowest request, so it's late on any machine."""
-    if not os.path.exists("/proc/self/stat"):
-        return print("skipped the timeout, since only /proc shows when the work has begun")
-
-    idle, deadline = cpu_ticks(server), time.monotonic() + 60
-    view, sliver = [edge * DEGREE for edge in degrees], (1, 3000, 1)
-    client.send(request(view, ANY_PRICE, ANY_BEDROOMS, sliver, 65_535))
-    while cpu_ticks(server) < idle + 3:
-        assert time.monotonic() < deadline
-        time.sleep(0.001)
-    server.send_signal(signal.SIGSTOP)
-    time.sleep(2.1)
-    server.send_signal(signal.SIGCONT)
-
-    while "dropped a request" not in pathlib.Path("server.log").read_text():
-        assert time.monotonic() < deadline
-        time.sleep(0.01)
-
-    # A late reply would be read here, in place of this one.
-    assert ask_for_total(client) == 1_000_000
-
-
-def check_reload(client, server):
-    """Adds a home, and checks that every request is answered until it shows."""
-    with open("homes.csv", "a") as file:
-        file.write("1000000,0,0,1,1\n")
-    server.send_signal(signal.SIGHUP)
-
-    deadline = time.monotonic() + 60
-    while (total := ask_for_total(client)) != 1_000_001:
-        assert total == 1_000_000 and time.monotonic() < deadline
-
-
 def main():
     homes = make_homes(1_000_000)
     with open("homes.csv", "w") as file:
@@ -301,21 +149,11 @@ def main():
         assert check_view(client, homes, country, ANY_PRICE, (1, 5), (65_535, 65_535, 8)) == 3118
         check_pages(client, homes, ANY_BEDROOMS)
         check_pages(client, homes, (1, 5))
-        check_page_speed(client)
-        check_timeout(client, server, country)
-        with checking_log_rate():
-            check_drops_add_up(country)
-        check_reload(client, server)
-        with checking_log_rate():
-            check_replies_are_fresh(country)
-            check_no_backlog(client)
-            check_recovery_from_flood(client)
 
         server.terminate()
         assert server.wait(10) == 0
     finally:
         server.kill()
-        print(*read_log(), sep="\n")
 
 
 main()

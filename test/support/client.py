@@ -25,6 +25,9 @@ def view_of(south, west, north, east):
     return tuple(round(degrees * DEGREE) for degrees in (south, west, north, east))
 
 
+COUNTRY = view_of(22, -127, 51, -66)
+
+
 class Query(NamedTuple):
     """By default, this asks for every home in the world."""
     view: tuple = view_of(-90, -180, 90, 180)

@@ -1,4 +1,6 @@
 """Starts the built server, and watches it from outside."""
+import contextlib
+import fcntl
 import os
 import pathlib
 import signal
@@ -21,6 +23,14 @@ def wait_until(is_done, seconds=60):
     while not is_done():
         assert time.monotonic() < deadline, f"it didn't happen in {seconds} s"
         time.sleep(0.001)
+
+
+@contextlib.contextmanager
+def taking_turns():
+    """Scripts run side by side, so this keeps one that fills the cores from one that's timing."""
+    with open(__file__) as lock:
+        fcntl.flock(lock, fcntl.LOCK_EX)
+        yield
 
 
 class Server:
