@@ -165,7 +165,7 @@ The rest is only tested:
 - That it takes up 4,096 requests at once and no more, which bounds its memory in a flood.
 - That drops are logged in a line a second at most, and that the lines add up.
 - That the listings are reloaded only for a SIGHUP, and that none is lost. Drawn orders of writes and signals are compared with a plain model, and test/reloads.py changes the file during a reload of a million homes.
-- The socket, reloads (even during startup) and shutdown. test/million_homes.py checks the built server's maps and pages against a plain scan of a million homes, and floods it. test/prices_on_request.py checks them when many of the homes have no price.
+- The socket, reloads (even during startup) and shutdown. test/maps.py and test/pages.py check the built server against a plain scan of a million homes, and test/overload.py floods it. test/prices_on_request.py checks them when many of the homes have no price.
 
 ## Speed
 

@@ -47,6 +47,40 @@ class Query(NamedTuple):
         return b"LST?" + self.map_request()[4:] + marker + paging
 
 
+class Pin(NamedTuple):
+    latitude: int
+    longitude: int
+    id: int
+    price: int
+
+
+class Cluster(NamedTuple):
+    latitude: int
+    longitude: int
+    count: int
+    cheapest: int
+    dearest: int
+
+
+class Map(NamedTuple):
+    status: int
+    total: int
+    markers: list
+
+
+def decode_marker(kind, fields):
+    marker_type, layout = {0: (Pin, ">2iQI"), 1: (Cluster, ">2i3I")}[kind]
+    return marker_type(*struct.unpack(layout, fields))
+
+
+def decode_map(reply):
+    tag, request_id, status, total, marker_count = struct.unpack_from(">4sIBIH", reply)
+    records = struct.iter_unpack(">B20s", reply[MAP_HEADER_SIZE:])
+    markers = [decode_marker(kind, fields) for kind, fields in records]
+    assert tag == b"MAP!" and request_id == REQUEST_ID and len(markers) == marker_count
+    return Map(status, total, markers)
+
+
 def map_header(status, total, marker_count):
     return struct.pack(">4sIBIH", b"MAP!", REQUEST_ID, status, total, marker_count)
 
@@ -96,7 +130,7 @@ class Client(socket.socket):
         return self.receive()
 
     def ask_for_total(self):
-        return int.from_bytes(self.exchange(Query().map_request())[9:13], "big")
+        return decode_map(self.exchange(Query().map_request())).total
 
     def ask_for_only_marker(self, query):
         """Returns the bytes of the marker of a map that has room for just one."""
