@@ -1,17 +1,14 @@
 import random
-import ./client { Listing, Mark, Opening, decode, decode_page, refusal }
-import ./home { Home, Latitude, Longitude, Price }
+import ./client { Listing, Mark, Opening, decode, decode_page, refusal, world }
+import ./home { Home, Price }
+import ./homes { degree, home_at, homes_at_degrees }
 import ./samples { Level, SampleHome, homes_from }
 import ./towns { Region }
 
 // A square of homes, one degree apart.
 fn square_of_homes(side: Size) -> Tree {
-  Tree.new(List.filled_by(side * side, i => Home {
-    id: u64(i),
-    latitude: Latitude(i / side * 10_000_000),
-    longitude: Longitude(i % side * 10_000_000),
-    price: Price.of(i),
-    bedrooms: 1,
+  Tree.new(List.filled_by(side * side, i => {
+    home_at(i / side * degree, i % side * degree, id: i, price: Price.of(i))
   }))
 }
 
@@ -63,34 +60,26 @@ test "whatever is changed in a request, its reply is within its limit" (
   expect (reply?.size else 0) <= byte_limit
 }
 
-fn ask(query: client.Query, tree: Tree) -> client.Summary {
+fn map_for(query: client.Query, tree: Tree) -> client.Summary {
   decode(reply_to(query.bytes(), tree) else panic("it's a request"))
 }
 
 test "a view that ends on the 180th meridian has the homes on it, however either is written" {
   tree = Tree.new([
-    Home { id: 1, latitude: -168_000_000, longitude: 1_800_000_000, price: 100, bedrooms: 1 },
-    Home { id: 2, latitude: -168_000_000, longitude: -1_800_000_000, price: 200, bedrooms: 1 },
+    home_at(-168_000_000, 1_800_000_000, id: 1, price: 100),
+    home_at(-168_000_000, -1_800_000_000, id: 2, price: 200),
   ])
   edge = each(180.0, -180.0)
   (west, east) = each((170.0, edge), (edge, -170.0), (edge, edge))
-  marks = ask(client.Query { west, east }, tree).marks
+  marks = map_for(client.Query { west, east }, tree).marks
   expect marks is [:cluster(-168_000_000, _, 2, 100, 200)]
 }
 
 test "in a wide view across the 180th meridian, the more spread-out pair is opened first" {
   // The first two are drawn 182 pixels apart, and the other two 212.
-  places = [(0, 1), (0, 179), (50, -179), (-50, -1)]
-  tree = Tree.new(List.filled_by(places.size, i => Home {
-    id: u64(i),
-    latitude: Latitude(places[i].0 * 10_000_000),
-    longitude: Longitude(places[i].1 * 10_000_000),
-    price: 1,
-    bedrooms: 1,
-  }))
-
+  tree = Tree.new(homes_at_degrees([(0, 1), (0, 179), (50, -179), (-50, -1)]))
   query = client.Query { west: 90.0, east: 80.0, width: 350, height: 360, byte_limit: 78 }
-  expect ask(query, tree).marks.map(mark => mark.count()) == [1, 2, 1]
+  expect map_for(query, tree).marks.map(mark => mark.count()) == [1, 2, 1]
 }
 
 fn wanted_homes(region: Region) -> List<Home> {
@@ -104,7 +93,7 @@ test "at any zoom, markers are at wanted homes and apart, and a lone home has it
   leaf_size: Level,
 ) {
   region = Region.from_seed(seed)
-  summary = ask(region.query, Tree.new(region.homes, leaf_size * leaf_size))
+  summary = map_for(region.query, Tree.new(region.homes, leaf_size * leaf_size))
   wanted = wanted_homes(region)
   expect summary.id == region.query.id and summary.status == 0 and summary.total == wanted.size
 
@@ -126,10 +115,10 @@ test "at any zoom, a smaller limit keeps the total and the first of the same pla
 ) {
   region = Region.from_seed(seed)
   tree = Tree.new(region.homes, leaf_size * leaf_size)
-  full = ask(region.query, tree)
+  full = map_for(region.query, tree)
   places = full.marks.map(mark => mark.place())
   for room in [1, 2, places.size / 2, places.size - 1, places.size].filter(room => room >= 1) {
-    limited = ask(client.Query { ..region.query, byte_limit: u16(15 + 21 * room) }, tree)
+    limited = map_for(client.Query { ..region.query, byte_limit: u16(15 + 21 * room) }, tree)
     expect limited.total == full.total
     expect limited.marks.map(mark => mark.place()) == places.first_items(room)
     expect limited.status == if room < places.size { 1 } else { 0 }
@@ -140,7 +129,7 @@ test "at any zoom, a smaller limit keeps the total and the first of the same pla
 test "with all the detail, no home is two markers' widths from the nearest marker" (seed: u32) {
   region = Region.from_seed(seed)
   Region { homes, query } = region
-  marks = ask(query, Tree.new(homes)).marks
+  marks = map_for(query, Tree.new(homes)).marks
   for home in wanted_homes(region) {
     place = (i32(home.latitude), i32(home.longitude))
     expect marks.any(mark => query.pixels_between(place, mark.place()) < 2 * query.marker_size)
@@ -148,22 +137,19 @@ test "with all the detail, no home is two markers' widths from the nearest marke
 }
 
 // The whole world, with room for one marker.
-const world = client.Query { width: 1280, height: 800, byte_limit: 36 }
+const one_marker = client.Query { ..world, byte_limit: 36 }
 
 test "one home in London and 63 in Seattle are drawn in Seattle" {
-  london = Home { id: 1, latitude: 515_000_000, longitude: -1_000_000, price: 900_000, bedrooms: 1 }
-  seattle = List.filled_by(63, i => Home {
-    id: u64(i + 2),
-    latitude: Latitude(476_001_000 + i * 1000),
-    longitude: -1_223_000_000,
-    price: 500_000,
-    bedrooms: 1,
+  london = home_at(515_000_000, -1_000_000, id: 1, price: 900_000)
+  seattle = List.filled_by(63, i => {
+    home_at(476_001_000 + i * 1000, -1_223_000_000, id: i + 2, price: 500_000)
   })
 
   tree = Tree.new([london] + seattle)
-  expect ask(world, tree).marks == [:cluster(476_001_000, -1_223_000_000, 64, 500_000, 900_000)]
+  expect map_for(one_marker, tree).marks
+    == [:cluster(476_001_000, -1_223_000_000, 64, 500_000, 900_000)]
 
-  both = ask(client.Query { ..world, byte_limit: 57 }, tree)
+  both = map_for(client.Query { ..world, byte_limit: 57 }, tree)
   expect both.status == 0
     and both.marks == [
       :cluster(476_001_000, -1_223_000_000, 63, 500_000, 500_000),
@@ -174,16 +160,13 @@ test "one home in London and 63 in Seattle are drawn in Seattle" {
 // Each home is a latitude, a longitude and its bedrooms. Returns the latitude, the longitude and
 // the count of their one cluster. Places are in degrees.
 fn cluster_of(rows: [(Int, Int, Int)], min_bedrooms: u8 = 0) -> (Int, Int, Int) {
-  tree = Tree.new(List.filled_by(rows.size, i => Home {
-    id: u64(i),
-    latitude: Latitude(rows[i].0 * 10_000_000),
-    longitude: Longitude(rows[i].1 * 10_000_000),
-    price: 1,
-    bedrooms: u8(rows[i].2),
+  tree = Tree.new(List.filled_by(rows.size, i => {
+    home_at(rows[i].0 * degree, rows[i].1 * degree, id: i, bedrooms: rows[i].2)
   }))
 
-  [mark] = ask(client.Query { ..world, min_bedrooms }, tree).marks else panic("one marker fits")
-  (Int(mark.place().0) / 10_000_000, Int(mark.place().1) / 10_000_000, mark.count())
+  [mark] =
+    map_for(client.Query { ..one_marker, min_bedrooms }, tree).marks else panic("one marker fits")
+  (Int(mark.place().0) / degree, Int(mark.place().1) / degree, mark.count())
 }
 
 test "a home that's filtered out doesn't count toward where a cluster is drawn" {
@@ -204,14 +187,14 @@ test "on a tie, a cluster is drawn in the half with the lower latitudes or longi
 fn homes_in_towns(edit rng: random.Rng) -> List<Home> {
   List.filled_by(2000, i => {
     (latitude, longitude) = [(47, -122), (41, -87), (40, -74), (29, -95)][rng.below(4)]
-    reach = if i % 5 == 0 { 2 } else { 10_000_000 }  // Each town has four towers.
-    Home {
-      id: u64(i),
-      latitude: Latitude(latitude * 10_000_000 + rng.below(reach)),
-      longitude: Longitude(longitude * 10_000_000 + rng.below(reach)),
+    reach = if i % 5 == 0 { 2 } else { degree }  // Each town has four towers.
+    home_at(
+      latitude * degree + rng.below(reach),
+      longitude * degree + rng.below(reach),
+      id: i,
       price: if i % 7 == 0 { none } else { Price.of(rng.below(1_000_000)) },
-      bedrooms: u8(rng.below(6)),
-    }
+      bedrooms: rng.below(6),
+    )
   })
 }
 
@@ -247,28 +230,20 @@ test "at any zoom, the order of the listings never changes a reply" (seed: u32, 
   }
 }
 
-fn open(opening: Opening, tree: Tree) -> client.Page {
+fn page_for(opening: Opening, tree: Tree) -> client.Page {
   decode_page(reply_to(opening.bytes(), tree) else panic("it's a request"))
 }
 
 test "a box across the 180th meridian runs from the first home in view to the last" {
-  places = [(0, 179), (1, 180), (2, -180), (3, -179)]
-  tree = Tree.new(List.filled_by(places.size, i => Home {
-    id: u64(i),
-    latitude: Latitude(places[i].0 * 10_000_000),
-    longitude: Longitude(places[i].1 * 10_000_000),
-    price: 1,
-    bedrooms: 1,
-  }))
-
+  tree = Tree.new(homes_at_degrees([(0, 179), (1, 180), (2, -180), (3, -179)]))
   ((south, west, north, east), count, box) = each(
     ((-10.0, 170.0, 10.0, -170.0), 4, (0.0, 179.0, 3.0, -179.0)),
     ((-90.0, -180.0, 90.0, 180.0), 4, (0.0, -180.0, 3.0, 180.0)),
     ((1.0, 170.0, 2.0, -170.0), 2, (1.0, 180.0, 2.0, -180.0)),
   )
-  map = client.Query { ..world, south, west, north, east }
-  [mark] = ask(map, tree).marks else panic("one marker fits")
-  expect mark.count() == count and open(Opening { map, mark }, tree).box == box
+  map = client.Query { ..one_marker, south, west, north, east }
+  [mark] = map_for(map, tree).marks else panic("one marker fits")
+  expect mark.count() == count and page_for(Opening { map, mark }, tree).box == box
 }
 
 // A plain model of a marker's box. Those at 180 go first if they're as far east as those at -180.
@@ -325,7 +300,7 @@ fn expect_each_home_listed_once(region: Region, leaf_size: Size, order: u8, byte
   shuffled = Tree.new(rows, leaf_size)
 
   var listed = List<Listing>()
-  for mark in ask(region.query, tree).marks {
+  for mark in map_for(region.query, tree).marks {
     homes = read_pages(Opening { map: region.query, mark, order, byte_limit }, tree, shuffled)
     expect_described(homes, mark)
     direction = if order == 0 { 1 } else { -1 }
@@ -355,19 +330,16 @@ test "at any zoom, the markers' pages list each wanted home once, in order, and 
 // The tower is in London, and many of its homes have the same price.
 fn towns_and_tower() -> List<Home> {
   var rng = random.new(1)
-  homes_in_towns(edit rng) + List.filled_by(4000, i => Home {
-    id: u64(2000 + i),
-    latitude: 515_000_000,
-    longitude: -1_000_000,
-    price: Price.of(rng.below(100) * 10_000),
-    bedrooms: u8(rng.below(6)),
+  homes_in_towns(edit rng) + List.filled_by(4000, i => {
+    price = Price.of(rng.below(100) * 10_000)
+    home_at(515_000_000, -1_000_000, id: 2000 + i, price, bedrooms: rng.below(6))
   })
 }
 
 test "the pages of a few towns and a tower list each home once, whatever the rows' order" {
   view = each(
-    client.Query { ..world, byte_limit: 1200 },
-    client.Query { ..world, west: -100.0, east: -110.0 },
+    world,
+    client.Query { ..one_marker, west: -100.0, east: -110.0 },
     client.Query { south: 39.0, west: -89.0, north: 43.0, east: -72.0 },
   )
   query = each(view, client.Query { ..view, min_price: 200_000, min_bedrooms: 2 })
@@ -376,11 +348,10 @@ test "the pages of a few towns and a tower list each home once, whatever the row
 
 test "a tower's page holds as many homes as fit its limit and one datagram" {
   tree = Tree.new(towns_and_tower())
-  map = client.Query { ..world, byte_limit: 1200 }
-  mark = ask(map, tree).marks.first_where(each_mark => each_mark.count() == 4000)
+  mark = map_for(world, tree).marks.first_where(each_mark => each_mark.count() == 4000)
     else panic("the tower is far from the towns")
   for (byte_limit, count, size) in [(72, 1, 52), (1200, 55, 1186), (65_535, 3117, 65_488)] {
-    reply = reply_to(Opening { map, mark, byte_limit: u16(byte_limit) }.bytes(), tree)
+    reply = reply_to(Opening { map: world, mark, byte_limit: u16(byte_limit) }.bytes(), tree)
       else panic("it's a request")
     expect reply.size == size and decode_page(reply).homes.size == count and reply[8] == 1
   }
@@ -391,8 +362,8 @@ test "whatever is changed in a request for a page, its reply is within its limit
   changes: List<(u8, u8)>,
 ) {
   tree = Tree.new(homes_from(samples), 2)
-  mark = ask(world, tree).marks.first() else :pin(0, 0, 0, 0)
-  var request = Opening { map: world, mark }.bytes()
+  mark = map_for(one_marker, tree).marks.first() else :pin(0, 0, 0, 0)
+  var request = Opening { map: one_marker, mark }.bytes()
   for (at, byte) in changes { request[78 - at % 75] = byte }
 
   byte_limit = request.be16(77) else panic("a request ends with its limit")

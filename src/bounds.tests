@@ -1,9 +1,8 @@
 import ./home { Home }
+import ./homes { degree, homes_at_degrees }
 import ./samples { SampleHome, SampleSearch, homes_from }
 import ./search { Search }
 import ./tree { Tree }
-
-const degree = 10_000_000
 
 fn groups_of(homes: [Home], size: Size) -> List<Frozen<Group>> {
   homes.chunks(size)
@@ -13,14 +12,7 @@ fn groups_of(homes: [Home], size: Size) -> List<Frozen<Group>> {
 
 // The west and east of the box around homes at these longitudes, in a view with these edges.
 fn sides(west: Int, east: Int, longitudes: [Int]) -> (Int, Int) {
-  homes = longitudes.map(longitude => Home {
-    id: 1,
-    latitude: 0,
-    longitude: Longitude(longitude * degree),
-    price: 1,
-    bedrooms: 1,
-  })
-
+  homes = homes_at_degrees(longitudes.map(longitude => (0, longitude)))
   view = View(0, Longitude(west * degree), 0, Longitude(east * degree))
   bounds = Bounds.around(groups_of(homes, 2), view)
   (Int(bounds.west) / degree, Int(bounds.east) / degree)

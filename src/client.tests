@@ -19,6 +19,8 @@ pub data Query {
   byte_limit: u16 = 1200,
 }
 
+pub const world = Query { width: 1280, height: 800 }
+
 fn to_units(degrees: F64) -> Int { (degrees * 1e7).round().to_int() else panic("it's finite") }
 
 pub fn Query.bytes(self) -> List<u8> {

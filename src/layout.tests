@@ -1,5 +1,6 @@
 import random
-import ./home { Home, Latitude, Longitude }
+import ./home { Home }
+import ./homes { degree, home_at, homes_at_degrees }
 import ./protocol
 import ./samples { Level, SampleHome, SampleSearch, Step, homes_from }
 import ./screen { Spread, overlap }
@@ -12,18 +13,11 @@ const no_limit = 10_000
 // Lays out homes on the equator, on a screen where a degree is a pixel and a marker is ten wide.
 // Each marker is given as its longitude and its count.
 fn along_equator(degrees: [Int], max_markers: Size) -> List<(Int, Int)> {
-  homes = List.filled_by(degrees.size, i => Home {
-    id: u64(i),
-    latitude: 0,
-    longitude: Longitude(degrees[i] * 10_000_000),
-    price: 1,
-    bedrooms: 1,
-  })
-
+  homes = homes_at_degrees(degrees.map(longitude => (0, longitude)))
   search = SampleSearch {}.search()
   group = Tree.new(homes, 1).select(search) else panic("every home matches")
   lay_out(group, Screen(search.view, 360, 360, 10), max_markers).markers
-    .map(marker => (Int(marker.anchor().longitude) / 10_000_000, marker.count()))
+    .map(marker => (Int(marker.anchor().longitude) / degree, marker.count()))
     .sorted()
 }
 
@@ -49,12 +43,8 @@ test "a home that overlaps two markers joins the nearer" {
 // and so near the equator that its rows are evenly spaced. Each marker is given as its x, its y and
 // its count, in the reply's order.
 fn at_pixels(pixels: [(Int, Int)], max_markers: Size) -> List<(Int, Int, Int)> {
-  homes = List.filled_by(pixels.size, i => Home {
-    id: u64(i),
-    latitude: Latitude(999_500 - pixels[i].1 * 1000),
-    longitude: Longitude(500 + pixels[i].0 * 1000),
-    price: 1,
-    bedrooms: 1,
+  homes = List.filled_by(pixels.size, i => {
+    home_at(999_500 - pixels[i].1 * 1000, 500 + pixels[i].0 * 1000, id: i)
   })
 
   view = View { south: 0, west: 0, north: 1_000_000, east: 1_000_000 }

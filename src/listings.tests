@@ -122,7 +122,7 @@ test "a bad row rejects the file, and is named by its line" {
 type Ending = lf | crlf
 
 // The note is ignored, and has a line break and a character of several bytes to cut inside.
-fn file_of(rows: [(u32, u8)], last_column: Int, ending: Ending) -> Text {
+fn file_with_notes(rows: [(u32, u8)], last_column: Int, ending: Ending) -> Text {
   var lines: List<List<Text>> = [["id", "latitude", "longitude", "price", "bedrooms", "note"]]
   for at, (price, bedrooms) in rows {
     lines.push(["{100 + at}", "47.65", "-122.35", "{price}", "{bedrooms}", "\"5 €\nor so\""])
@@ -137,7 +137,7 @@ test "wherever a file is cut, it's rejected or gives its first homes unchanged" 
   rows: [(u32, u8); 3],
   ending: Ending,
 ) {
-  file = file_of(rows, last_column: each(0..6), ending)
+  file = file_with_notes(rows, last_column: each(0..6), ending)
   all_homes = parse(file)
   expect all_homes.size == 3
   for size in 0..file.size {

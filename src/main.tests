@@ -1,8 +1,8 @@
 // Starting and stopping the server.
 import sim
 import server/scenarios { checkpoint, send_sigterm, udp_connect_to, write_bytes }
-import ./client { Opening, Query, page_refusal }
-import ./scenes { ask, expect_no_start, expect_three_homes, send, three_homes, with_server, world }
+import ./client { Opening, Query, page_refusal, world }
+import ./scenes { ask, expect_no_start, expect_three_homes, send, three_homes, with_server }
 
 with scenarios
 
@@ -13,9 +13,33 @@ test "a file may have CRLF line endings, or a blank line at its end" {
   )
 }
 
+test "a file may have a byte order mark, or a column that's ignored" {
+  with_notes = three_homes.lines().map(line => {
+    if line.starts_with("id,") { "note,{line}\n" } else { `"Quiet, ""as new""",` + "{line}\n" }
+  })
+
+  with_server(each("\u{feff}{three_homes}", with_notes.join("")), () => expect_three_homes())
+}
+
+test "the server doesn't start with a misspelled or repeated column, or a repeated id" {
+  (listings, reason): (Text, Str) = each(
+    (three_homes.replace("id,", "ID,"), "there's no column named id"),
+    (
+      three_homes.replace("price\n", "price,price\n").replace("000\n", "000,1\n"),
+      "two columns have the same name",
+    ),
+    (three_homes.replace("\n3,", "\n01,"), "line 4: an earlier home has the same id"),
+  )
+  expect_no_start(listings, reason)
+}
+
 test "the server doesn't start without good listings" {
   (file, reason) = each(("homes.csv", "line 5"), ("missing.csv", "missing.csv"))
   expect_no_start("{three_homes}oops\n", reason, "--listen 127.0.0.1:8090 --listings {file}")
+}
+
+test "the server doesn't start with an --allow that isn't a network" {
+  expect_no_start(three_homes, "--allow must be a network", "{scenes.usual_flags} --allow nonsense")
 }
 
 test "a shutdown is prompt and clean" {

@@ -2,8 +2,8 @@
 import sim
 import tasks
 import server/scenarios { udp_connect_to, write_bytes }
-import ./client { Query, decode, refusal }
-import ./scenes { ask, send, with_server }
+import ./client { Query, decode, refusal, world }
+import ./scenes { ask, pins_on, send, three_homes, with_server }
 
 with scenarios
 
@@ -36,6 +36,21 @@ test "a view includes its edges, and may cross the 180th meridian" {
     expect ask(Query { south: 47.6, west: -122.35, north: 47.62, east: -122.33 }).total == 2
     expect ask(Query { south: 51.5, west: -0.12, north: 51.5, east: -0.12 }).total == 1
     expect ask(Query { west: 179.9, east: -179.9 }).total == 2
+  })
+}
+
+test "a view whose west is its east has no width, and one that ends just short is a full turn" {
+  with_server(three_homes, () => {
+    meridian = send(Query { ..world, west: -0.1, east: -0.1 }.bytes())
+    expect meridian.size == 36
+    expect decode(meridian).marks == [:pin(515_000_000, -1_000_000, 2, 450_000)]
+
+    nothing = send(Query { ..world, west: 180.0, east: -180.0 }.bytes())
+    expect nothing.size == 15 and decode(nothing).status == 0 and decode(nothing).total == 0
+
+    full_turn = Query { ..world, west: 90.0, east: 89.9999999 }
+    expect send(full_turn.bytes()).size == 78
+    expect pins_on(full_turn) == [(1, 500_000), (2, 450_000), (3, 700_000)]
   })
 }
 

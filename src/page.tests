@@ -1,4 +1,5 @@
 import random
+import ./homes { home_at }
 import ./samples { Level }
 
 // A plain model of the order. A lower rank comes first.
@@ -22,9 +23,7 @@ fn expect_as_modeled(homes: [Home], leaf_size: Size, paging: Paging) {
   }
 }
 
-fn home_at(price: Price?, id: u64) -> Home {
-  Home { id, latitude: 0, longitude: 0, price, bedrooms: 1 }
-}
+fn home_with(price: Price?, id: u64) -> Home { Home { ..home_at(0, 0), id, price } }
 
 test "a page is what sorting all the homes would give, with many ties or few" (
   seed: u32,
@@ -34,7 +33,7 @@ test "a page is what sorting all the homes would give, with many ties or few" (
   var rng = random.new(seed)
   price_count = 1 << rng.below(10)
   var homes =
-    List.filled_by(rng.below(400), i => home_at(Price.of(rng.below(price_count)), u64(2 * i)))
+    List.filled_by(rng.below(400), i => home_with(Price.of(rng.below(price_count)), u64(2 * i)))
   rng.shuffle(edit homes)
   key = Key { price: Price.of(rng.below(price_count + 1)), id: u64(rng.below(800)) }
   for after in [none, some(key), homes.first().map(key_of)] {
@@ -43,8 +42,8 @@ test "a page is what sorting all the homes would give, with many ties or few" (
 }
 
 test "homes that are listed by price, or all at one price, are paged in either order" {
-  homes = List.filled_by(200, i => home_at(Price.of(i), u64(i)))
-  listed = each(homes, homes.reversed(), homes.reversed().map(home => home_at(100, home.id)))
+  homes = List.filled_by(200, i => home_with(Price.of(i), u64(i)))
+  listed = each(homes, homes.reversed(), homes.reversed().map(home => home_with(100, home.id)))
   after: Key? = each(none, Key { price: 100, id: 100 })
   expect_as_modeled(listed, 200, Paging { order: each(Order.all), after, max_homes: each(1, 3) })
 }
@@ -55,7 +54,7 @@ test "the lowest and highest prices and ids are paged like any others, and no pr
     [u64(0), 1 << 63, u64.max_value()].map(id => Key { price, id })
   })
 
-  homes = keys.map(key => home_at(key.price, key.id))
+  homes = keys.map(key => home_with(key.price, key.id))
   order = each(Order.all)
   expect_as_modeled(homes, 2, Paging { order, after: none, max_homes: 9 })
   for after in keys {

@@ -2,8 +2,8 @@
 import sim
 import tasks
 import server/scenarios { reload_config, udp_connect_to, write_bytes }
-import ./client { Listing, Opening, Page, Query, decode_page, page_refusal }
-import ./scenes { ask, first_marker_of, open, send, with_server, world }
+import ./client { Listing, Opening, Page, Query, decode_page, page_refusal, world }
+import ./scenes { ask, first_marker_of, open, send, with_server }
 
 with scenarios
 
@@ -79,6 +79,21 @@ test "a home that's filtered out isn't listed, and doesn't stretch the box" {
     expect ask(map).marks.map(mark => mark.count()) == [2]
     page = open(first_marker_of(map))
     expect page.ids() == [3, 7] and page.box == (47.6, -122.3, 47.6, -122.3)
+  })
+}
+
+test "homes beyond Web Mercator's edge are drawn on it, and listed at their own latitudes" {
+  with_server("{scenes.header}1,86,10,2,500000\n2,89.9,10,4,450000\n", () => {
+    map = Query { ..world, south: 84.0, west: 0.0, north: 90.0, east: 20.0 }
+    expect ask(map).status == 0
+    expect ask(map).marks == [:cluster(860_000_000, 100_000_000, 2, 450_000, 500_000)]
+
+    opening = first_marker_of(map)
+    expect send(opening.bytes()).size == 73 and open(opening).box == (86.0, 10.0, 89.9, 10.0)
+    expect open(opening).homes == [
+      Listing { place: (899_000_000, 100_000_000), id: 2, price: 450_000, bedrooms: 4 },
+      Listing { place: (860_000_000, 100_000_000), id: 1, price: 500_000, bedrooms: 2 },
+    ]
   })
 }
 

@@ -1,9 +1,9 @@
 // How the running server treats prices on request, and the ways of writing a price.
 import server/scenarios { reload_config }
-import ./client { Listing, Opening, Page, Query, decode, page_refusal }
+import ./client { Listing, Opening, Page, Query, decode, page_refusal, world }
 import ./scenes {
   ask, expect_no_start, expect_three_homes, first_marker_of, open, pins_on, send, three_homes,
-  with_server, world,
+  with_server,
 }
 
 with scenarios

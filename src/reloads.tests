@@ -3,13 +3,13 @@ import sim
 import system
 import tasks
 import server/scenarios { checkpoint, reload_config, udp_connect_to, write_bytes }
-import ./client { Query, decode }
+import ./client { Query, decode, world }
 import ./main
-import ./scenes { ask, expect_no_start, expect_three_homes, send, three_homes, with_server, world }
+import ./scenes {
+  ask, expect_no_start, expect_three_homes, header, pins_on, send, three_homes, with_server,
+}
 
 with scenarios
-
-const header = "id,latitude,longitude,bedrooms,price\n"
 
 fn numbered_homes(count: Int) -> Text {
   header + List.filled_by(count, id => "{id},1,2,3,4\n").join("")
@@ -64,6 +64,31 @@ test "a reload logs its number of homes, since a cut between rows can't be seen"
     reload_config([("homes.csv", listings)])
     expect since.log_lines() == [logged, "reload: done"] and ask(world).total == total
     if total == 2 { expect send(world.bytes()).size == 57 }
+  })
+}
+
+test "a reload warns if the file has shrunk to under half its size" {
+  with_server(numbered_homes(1000), () => {
+    since = checkpoint()
+    reload_config([("homes.csv", three_homes)])
+    expect since.log_lines() is ["reload: serving 3 homes", "reload: done", warning]
+      and warning.starts_with("reload: WARNING")
+      and warning.contains("had 11927 bytes and now has 104")
+    expect_three_homes()
+  })
+}
+
+test "a reload fails while the file is missing, and works once it's back" {
+  with_server(three_homes, () => {
+    since = checkpoint()
+    scenarios.remove_file("homes.csv")
+    reload_config([])
+    expect since.log_lines() is [line] and line.starts_with("reload: failed")
+    expect_three_homes()
+
+    reload_config([("homes.csv", three_homes_through("450000\n"))])
+    expect since.log_lines() is [_, "reload: serving 2 homes", "reload: done"]
+    expect pins_on(world) == [(1, 500_000), (2, 450_000)]
   })
 }
 

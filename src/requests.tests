@@ -1,7 +1,7 @@
 // Which datagrams the running server takes up.
 import server/scenarios
-import ./client { Opening, Query }
-import ./scenes { ask, first_marker_of, open, send, three_homes, with_server, world }
+import ./client { Opening, Query, world }
+import ./scenes { ask, first_marker_of, open, send, three_homes, with_server }
 
 with scenarios
 
@@ -38,6 +38,14 @@ test "a sender in any of the allowed networks is answered" {
   with_server(three_homes, allow: ["10.0.0.0/8", "127.0.0.0/8"], () => {
     expect ask(Query {}).total == 3
   })
+}
+
+test "an --allow with no prefix length names just that address" {
+  if each(true, false) {
+    with_server(three_homes, allow: ["127.0.0.1"], () => scenes.expect_three_homes())
+  } else {
+    with_server(three_homes, allow: ["127.0.0.2"], () => { expect send(world.bytes()).is_empty() })
+  }
 }
 
 test "a sender outside the allowed networks gets no page" {

@@ -1,7 +1,9 @@
 // What the scenes share. A scene runs the real main on a simulated network and clock.
 import server/scenarios { run_command, udp_connect_to, write_bytes }
-import ./client { Opening, Page, Query, Summary, decode, decode_page }
+import ./client { Opening, Page, Query, Summary, decode, decode_page, world }
 import ./main
+
+pub const header = "id,latitude,longitude,bedrooms,price\n"
 
 pub const three_homes = """
   id,latitude,longitude,bedrooms,price
@@ -10,8 +12,6 @@ pub const three_homes = """
   3,-33.9,151.2,3,700000
 
   """
-
-pub const world = Query { width: 1280, height: 800 }
 
 pub const usual_flags = "--listen 127.0.0.1:8090 --listings homes.csv"
 
@@ -54,5 +54,9 @@ pub fn pins_on(map: Query) -> List<(u64, u32)> {
 
 pub fn expect_three_homes(second_price: u32 = 450_000) {
   expect send(world.bytes()).size == 78 and ask(world).status == 0 and ask(world).total == 3
-  expect pins_on(world) == [(1, 500_000), (2, second_price), (3, 700_000)]
+  expect ask(world).marks == [
+    :pin(476_000_000, -1_223_000_000, 1, 500_000),
+    :pin(-339_000_000, 1_512_000_000, 3, 700_000),
+    :pin(515_000_000, -1_000_000, 2, second_price),
+  ]
 }

@@ -1,4 +1,4 @@
-import ./home { Latitude, Longitude }
+import ./homes { home_at }
 import ./samples { SampleHome, SampleSearch, homes_from }
 import ./tree { Tree }
 
@@ -7,10 +7,6 @@ const world = View {
   west: -1_800_000_000,
   north: 900_000_000,
   east: 1_800_000_000,
-}
-
-fn home_at(latitude: Latitude, longitude: Longitude) -> Home {
-  Home { id: 1, latitude, longitude, price: 1, bedrooms: 1 }
 }
 
 test "a home is drawn where a web map draws it" {

@@ -1,3 +1,4 @@
+import ./homes { home_at }
 import ./protocol
 import ./samples { Level, SampleHome, SampleSearch, Step, homes_from }
 import ./towns { Region }
@@ -100,9 +101,7 @@ test "homes at one spot stay in one leaf, however many there are" {
 test "the tree stays shallow when each cut takes off just one home" {
   var homes = List<Home>()
   for power in 0..30 {
-    offset = i32(1 << power)
-    homes.push(Home { id: 0, latitude: offset, longitude: 0, price: 1, bedrooms: 1 })
-    homes.push(Home { id: 0, latitude: 0, longitude: offset, price: 1, bedrooms: 1 })
+    homes.extend([home_at(1 << power, 0), home_at(0, 1 << power)])
   }
 
   expect depth(build(homes, 1).value) <= 64

@@ -3,6 +3,7 @@
 from support import noise
 from support.client import MAX_DATAGRAM_SIZE, page_reply
 from support.listings import LONDON
+from support.server import HAS_PROC, skip
 
 ALLOWED = "127.0.0.1"
 
@@ -31,6 +32,21 @@ def check_padded_requests():
         assert client.exchange(noise.PAGE_REQUEST) == page_reply(False, 0, box, [LONDON])
 
 
+def check_memory_in_flood():
+    junk = b"x" * MAX_DATAGRAM_SIZE
+    with noise.ignoring(ALLOWED) as (server, client, _):
+        assert client.exchange(noise.MAP_REQUEST) == noise.MAP_REPLY
+        before = server.resident_bytes()
+        for _ in range(20_000):
+            client.send(junk)
+            assert client.exchange(noise.MAP_REQUEST) == noise.MAP_REPLY
+        assert (growth := server.resident_bytes() - before) < 5_000_000, f"it grew by {growth}"
+
+
 check_any_junk()
 check_long_junk()
 check_padded_requests()
+if not HAS_PROC:
+    skip("only /proc shows the server's memory")
+
+check_memory_in_flood()

@@ -8,6 +8,8 @@ from .listings import LONDON, THREE_HOMES, write_listings
 from .server import Server
 
 MAP_REQUEST = Query().map_request()
+MAP_REPLY = map_header(status=0, total=3, marker_count=3) + b"".join(
+    pin_for(THREE_HOMES[at]) for at in (0, 2, 1))
 PAGE_REQUEST = Query().page_request(pin_for(LONDON))
 
 
@@ -28,8 +30,7 @@ def ignoring(sender_host, expected_log=""):
 def is_answered(client, seconds):
     if not client.has_reply(seconds):
         return False
-    reply = client.receive()
-    assert len(reply) == 78 and reply.startswith(map_header(status=0, total=3, marker_count=3))
+    assert client.receive() == MAP_REPLY
     return True
 
 

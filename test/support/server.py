@@ -85,6 +85,9 @@ class Server:
     def thaw(self):
         self._process.send_signal(signal.SIGCONT)
 
+    def resident_bytes(self):
+        return int(self._read_proc("statm").split()[1]) * os.sysconf("SC_PAGE_SIZE")
+
     def _read_proc(self, name):
         return pathlib.Path(f"/proc/{self._process.pid}/{name}").read_text()
 
