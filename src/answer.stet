@@ -7,13 +7,13 @@ import ./home { Home }
 import ./layout { Layout, are_apart, fewer_markers_fit, lay_out, pins_lone_homes }
 import ./marker { Marker, times_counted, total_count }
 import ./page { Page, Paging, page_is_run, pick_page }
-import ./protocol { PageRequest, Query, Refusal, Request }
+import ./protocol { PageRequest, Query, Refusal, MapRequest }
 import ./screen { Screen }
 import ./search { View }
 import ./tree { Tree }
 import ./wire {
-  Asked, AskedPage, Sharing, asked_in, asked_page_in, is_page_reply, is_page_request, is_reply,
-  is_request, is_valid_request, marker_count, record_in,
+  AskedMap, AskedPage, Sharing, asked_map_in, asked_page_in, is_page_reply, is_page_request,
+  is_map_reply, is_map_request, is_valid_map_request, marker_count, record_in,
 }
 
 fn summarize(tree: Tree, query: Query) -> Layout {
@@ -42,14 +42,14 @@ fn summarize(tree: Tree, query: Query) -> Layout {
 }
 
 // The markers of a request's map, or none if it's refused.
-spec fn markers_for(request: Request, tree: Tree) -> [Marker] {
+spec fn markers_for(request: MapRequest, tree: Tree) -> [Marker] {
   if request.query() returns query { summarize(tree, query).markers } else { [] }
 }
 
 // Which homes are counted in which marker. A map's claims and its pages' both use this, so they
 // speak of the same homes.
 spec fn sharing_for(map_request: [u8], tree: Tree) -> Sharing {
-  request = protocol.parse_request(map_request) else return Sharing { shares: [] }
+  request = protocol.parse_map_request(map_request) else return Sharing { shares: [] }
   Sharing { shares: markers_for(request, tree).map(marker => marker.homes()) }
 }
 
@@ -76,36 +76,37 @@ fn map_reply(datagram: [u8], tree: Tree) -> List<u8>? {
   }
 
   // Only a request gets a reply, and every request does if its limit holds a refusal.
-  claim (result is not none) == (is_request(datagram) and asked_in(datagram).byte_limit >= 9)
+  claim (result is not none)
+    == (is_map_request(datagram) and asked_map_in(datagram).byte_limit >= 9)
 
   // A request that makes no sense is refused, with its id and the reason.
-  claim if result is some(reply) and asked_in(datagram).refusal() is some(status) {
-    reply.size == 9 and is_reply(reply, asked_in(datagram).id, status)
+  claim if result is some(reply) and asked_map_in(datagram).refusal() is some(status) {
+    reply.size == 9 and is_map_reply(reply, asked_map_in(datagram).id, status)
   }
 
   // Any other is answered, and its total depends only on its view and filters.
-  claim if is_valid_request(datagram) {
+  claim if is_valid_map_request(datagram) {
     result is some(reply)
       and reply.size == 15 + 21 * marker_count(reply)
-      and wire.total_in(reply) == tree.homes().count(home => asked_in(datagram).wants(home))
+      and wire.total_in(reply) == tree.homes().count(home => asked_map_in(datagram).wants(home))
   }
 
   // The answer has the request's id, and only says that there's more if another marker won't fit.
-  claim if is_valid_request(datagram) and result is some(reply) {
-    asked = asked_in(datagram)
-    is_reply(reply, asked.id, 0)
-      or (is_reply(reply, asked.id, 1) and reply.size + 21 > min(asked.byte_limit, 65_507))
+  claim if is_valid_map_request(datagram) and result is some(reply) {
+    asked = asked_map_in(datagram)
+    is_map_reply(reply, asked.id, 0)
+      or (is_map_reply(reply, asked.id, 1) and reply.size + 21 > min(asked.byte_limit, 65_507))
   }
 
   // Each wanted home is in exactly one marker, whose place, count and prices come from its homes.
-  claim if is_valid_request(datagram) and result is some(reply) {
-    sharing_for(datagram, tree).explains(reply, asked_in(datagram), tree.homes())
+  claim if is_valid_map_request(datagram) and result is some(reply) {
+    sharing_for(datagram, tree).explains(reply, asked_map_in(datagram), tree.homes())
   }
 
   // Those markers' bytes are in the reply, which is how a request for a page names one.
-  claim if is_valid_request(datagram)
+  claim if is_valid_map_request(datagram)
       and result is some(reply)
-      and protocol.parse_request(datagram) returns some(request) {
+      and protocol.parse_map_request(datagram) returns some(request) {
     markers_for(request, tree).size == marker_count(reply)
       and every i, marker in markers_for(request, tree) {
         protocol.spells_marker(record_in(reply, i), marker)
@@ -113,31 +114,31 @@ fn map_reply(datagram: [u8], tree: Tree) -> List<u8>? {
   }
 
   // No two markers overlap, where the request's screen draws the coordinates in their bytes.
-  claim if is_valid_request(datagram) and result is some(reply) {
-    wire.has_no_overlap(reply, asked_in(datagram).canvas())
+  claim if is_valid_map_request(datagram) and result is some(reply) {
+    wire.has_no_overlap(reply, asked_map_in(datagram).canvas())
   }
 
   // With status 0, which it has if there's room, a wanted home that overlaps no other has its pin.
   claim if northing_never_falls()
       and result is some(reply)
-      and is_reply(reply, asked_in(datagram).id, 0) {
-    asked = asked_in(datagram)
+      and is_map_reply(reply, asked_map_in(datagram).id, 0) {
+    asked = asked_map_in(datagram)
     wire.has_lone_pins(reply, tree.homes().filter(home => asked.wants(home)), asked.canvas())
   }
 
-  request = try protocol.parse_request(datagram)
+  request = try protocol.parse_map_request(datagram)
   query = request.query() catch refusal {
-    reply = protocol.encode_refusal(request.id, refusal)
+    reply = protocol.encode_map_refusal(request.id, refusal)
     return if reply.size <= request.byte_limit { reply } else { none }
   }
 
   layout = summarize(tree, query)
-  reply = protocol.encode_layout(request.id, layout)
+  reply = protocol.encode_map(request.id, layout)
   spec sharing = Sharing { shares: layout.markers.map(marker => marker.homes()) }
-  proof apart_in_bytes(reply, layout.markers, query.screen, asked_in(datagram).canvas())
-  spec wanted = tree.homes().filter(home => asked_in(datagram).wants(home))
-  proof pins_in_bytes(reply, layout.markers, wanted, query.screen, asked_in(datagram).canvas())
-  prove sharing.explains(reply, asked_in(datagram), tree.homes())
+  proof apart_in_bytes(reply, layout.markers, query.screen, asked_map_in(datagram).canvas())
+  spec wanted = tree.homes().filter(home => asked_map_in(datagram).wants(home))
+  proof pins_in_bytes(reply, layout.markers, wanted, query.screen, asked_map_in(datagram).canvas())
+  prove sharing.explains(reply, asked_map_in(datagram), tree.homes())
   reply
 }
 
@@ -153,7 +154,7 @@ fn page_reply(datagram: [u8], tree: Tree) -> List<u8>? {
 
   // A request that makes no sense is refused, with its id and the lowest status that applies.
   claim if result is some(reply) and asked_page_in(datagram).refusal() is some(status) {
-    reply.size == 9 and is_page_reply(reply, asked_in(datagram).id, status)
+    reply.size == 9 and is_page_reply(reply, asked_map_in(datagram).id, status)
   }
 
   request = try protocol.parse_page_request(datagram)
@@ -208,7 +209,7 @@ fn list_marker(request: PageRequest, marker: Marker, paging: Paging, view: View)
 
 // Take a map, and a request for a page that repeats the map's fields and makes sense.
 pub proof fn page_opens_marker_of_map(map_request: [u8], page_request: [u8], tree: Tree) {
-  require is_request(map_request) and is_page_request(page_request)
+  require is_map_request(map_request) and is_page_request(page_request)
   require map_request[8..] == page_request[8..42] and asked_page_in(page_request).refusal() is none
 
   // If the map has the marker, the page is of just the homes that the map counts in it.
@@ -229,9 +230,9 @@ pub proof fn page_opens_marker_of_map(map_request: [u8], page_request: [u8], tre
   }
 
   same_map(map_request, page_request)
-  if protocol.parse_request(map_request) returns some(a)
+  if protocol.parse_map_request(map_request) returns some(a)
       and protocol.parse_page_request(page_request) returns some(b) {
-    prove identical(a, Request { ..b.map, id: a.id })
+    prove identical(a, MapRequest { ..b.map, id: a.id })
     spec markers = markers_for(a, tree)
     prove identical(markers, markers_for(b.map, tree))
     if map_reply(map_request, tree) returns some(map) {
@@ -250,13 +251,13 @@ pub proof fn page_opens_marker_of_map(map_request: [u8], page_request: [u8], tre
 
 // A map of a page's box, with the same filters, is answered and has every home of the marker.
 pub proof fn box_shows_whole_marker(map_request: [u8], page_request: [u8], tree: Tree, index: Int) {
-  require is_request(map_request) and is_page_request(page_request)
+  require is_map_request(map_request) and is_page_request(page_request)
   require map_request[8..] == page_request[8..42] and asked_page_in(page_request).refusal() is none
   claim if map_reply(map_request, tree) returns some(map)
       and page_reply(page_request, tree) returns some(page)
       and sharing_for(map_request, tree).shares.get(index) is some(homes)
       and record_in(map, index) == asked_page_in(page_request).marker {
-    zoomed = asked_in(page_request).zoomed_to_box_in(page)
+    zoomed = asked_map_in(page_request).zoomed_to_box_in(page)
     zoomed.refusal() is none and every home in homes { zoomed.wants(home) }
   }
 
@@ -269,23 +270,23 @@ pub proof fn box_shows_whole_marker(map_request: [u8], page_request: [u8], tree:
     shares_are_wanted(
       sharing_for(map_request, tree),
       map,
-      asked_in(map_request),
+      asked_map_in(map_request),
       tree.homes(),
       index,
     )
-    wire.zooming_loses_no_home(asked_in(page_request), page, homes)
+    wire.zooming_loses_no_home(asked_map_in(page_request), page, homes)
   }
 }
 
 // A home with no price is never in a marker if the request sets a price filter. If it sets none,
 // the home is counted just as it would be with a price.
 pub proof fn unpriced_home_needs_no_filter(request: [u8], tree: Tree, home: Home) {
-  require is_valid_request(request) and home.price is none
+  require is_valid_map_request(request) and home.price is none
   claim if map_reply(request, tree) returns some(_) {
     counted = sharing_for(request, tree).shares.sum(share => share.count_of(home))
     if request.be32(24) != 0 or request.be32(28) != 0xffff_ffff {
       counted == 0
-    } else if asked_in(request).wants(Home { ..home, price: 1 }) {
+    } else if asked_map_in(request).wants(Home { ..home, price: 1 }) {
       counted == tree.homes().count_of(home)
     } else {
       counted == 0
@@ -296,22 +297,22 @@ pub proof fn unpriced_home_needs_no_filter(request: [u8], tree: Tree, home: Home
 // Of two requests that differ only in their byte limits, the one with the smaller limit gets the
 // same total, and no more markers.
 pub proof fn smaller_limit_gives_less(small: [u8], large: [u8], tree: Tree) {
-  require is_valid_request(small) and is_request(large) and small[..40] == large[..40]
-  require asked_in(small).byte_limit <= asked_in(large).byte_limit
+  require is_valid_map_request(small) and is_map_request(large) and small[..40] == large[..40]
+  require asked_map_in(small).byte_limit <= asked_map_in(large).byte_limit
   claim if reply_to(small, tree) returns some(less) and reply_to(large, tree) returns some(more) {
     wire.total_in(less) == wire.total_in(more) and marker_count(less) <= marker_count(more)
   }
 
-  prove identical(asked_in(small), Asked {
-    ..asked_in(large),
-    byte_limit: asked_in(small).byte_limit,
+  prove identical(asked_map_in(small), AskedMap {
+    ..asked_map_in(large),
+    byte_limit: asked_map_in(small).byte_limit,
   })
 
-  prove is_valid_request(large)
+  prove is_valid_map_request(large)
 
-  if protocol.parse_request(small) returns some(a)
-      and protocol.parse_request(large) returns some(b) {
-    prove identical(a, protocol.Request { ..b, byte_limit: a.byte_limit })
+  if protocol.parse_map_request(small) returns some(a)
+      and protocol.parse_map_request(large) returns some(b) {
+    prove identical(a, protocol.MapRequest { ..b, byte_limit: a.byte_limit })
     if a.query() returns lower and b.query() returns higher {
       prove identical(lower.search, higher.search) and identical(lower.screen, higher.screen)
       smaller_summary(tree, lower, higher)

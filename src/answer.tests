@@ -1,5 +1,5 @@
 import random
-import ./client { Listing, Mark, Opening, decode, decode_page, refusal, world }
+import ./client { Listing, Mark, Opening, decode_map, decode_page, map_refusal, world }
 import ./home { Home, Price }
 import ./homes { degree, home_at, homes_at_degrees }
 import ./samples { Level, SampleHome, homes_from }
@@ -18,10 +18,10 @@ test "at every byte limit, the reply fits, is as full as it can be, and has the 
     reply = reply_to(client.Query { marker_size: 1, byte_limit: u16(byte_limit) }.bytes(), tree)
     match byte_limit {
       0..=8 => expect reply is none
-      9..=35 => expect reply == refusal(5)
+      9..=35 => expect reply == map_refusal(5)
       else => {
         bytes = reply else panic("there's room for a marker")
-        summary = decode(bytes)
+        summary = decode_map(bytes)
         expect bytes.size <= byte_limit and summary.total == 25
         expect summary.marks.size == 25 or bytes.size + 21 > byte_limit
       }
@@ -32,12 +32,12 @@ test "at every byte limit, the reply fits, is as full as it can be, and has the 
 test "a limit beyond UDP's own still gets one datagram" {
   query = client.Query { marker_size: 1, byte_limit: 65_535 }
   reply = reply_to(query.bytes(), square_of_homes(60)) else panic("it's a request")
-  expect 65_507 - 21 < reply.size <= 65_507 and decode(reply).total == 3600
+  expect 65_507 - 21 < reply.size <= 65_507 and decode_map(reply).total == 3600
 }
 
 test "a view with no homes gets no markers" {
   reply = reply_to(client.Query {}.bytes(), Tree.new([])) else panic("it's a request")
-  expect decode(reply) == client.Summary { id: 7, status: 0, total: 0, marks: [] }
+  expect decode_map(reply) == client.Summary { id: 7, status: 0, total: 0, marks: [] }
 }
 
 test "an answer and a refusal both repeat all four bytes of the request's id" {
@@ -61,7 +61,7 @@ test "whatever is changed in a request, its reply is within its limit" (
 }
 
 fn map_for(query: client.Query, tree: Tree) -> client.Summary {
-  decode(reply_to(query.bytes(), tree) else panic("it's a request"))
+  decode_map(reply_to(query.bytes(), tree) else panic("it's a request"))
 }
 
 test "a view that ends on the 180th meridian has the homes on it, however either is written" {

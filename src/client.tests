@@ -107,7 +107,7 @@ fn read_mark(edit fields: cursor.Cursor) -> Mark {
 
 pub data Summary { id: u32, status: u8, total: u32, marks: List<Mark> }
 
-pub fn decode(reply: [u8]) -> Summary {
+pub fn decode_map(reply: [u8]) -> Summary {
   var fields = cursor.new(reply)
   expect fields.bytes(4) == "MAP!"
   var summary = Summary { id: fields.be32(), status: fields.u8(), total: fields.be32(), marks: [] }
@@ -117,7 +117,7 @@ pub fn decode(reply: [u8]) -> Summary {
   summary
 }
 
-pub fn refusal(status: u8) -> List<u8> { ['M', 'A', 'P', '!', 0, 0, 0, 7, status] }
+pub fn map_refusal(status: u8) -> List<u8> { ['M', 'A', 'P', '!', 0, 0, 0, 7, status] }
 
 fn Mark.bytes(self) -> List<u8> {
   var bytes: List<u8> = [if self is :pin(_, _, _, _) { 0 } else { 1 }]

@@ -200,7 +200,7 @@ test "at any zoom, each new marker comes from the most spread-out group" (
 ) {
   set_time_limit(120s)
   region = Region.from_seed(seed)
-  query = (protocol.parse_request(region.query.bytes()) else panic("it's a request")).query()
+  query = (protocol.parse_map_request(region.query.bytes()) else panic("it's a request")).query()
   homes = Tree.new(region.homes, leaf_size * leaf_size).select(query.search) else return
   expect_most_spread_out_first(homes, query.screen)
 }

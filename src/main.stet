@@ -43,7 +43,7 @@ Options is cli.Cli { allow as "--allow" }
 
 // Only a request is taken up, so junk can't wait for a helper thread, or be counted as a drop.
 type Datagram { sender: net.Peer, sent_to: net.Peer, bytes: List<u8> }
-  claim wire.is_request(@bytes) or wire.is_page_request(@bytes)
+  claim wire.is_map_request(@bytes) or wire.is_page_request(@bytes)
 
 // The server may start with no homes, but nothing may take them all away.
 type NonEmptyTree = Tree where it.count() > 0
@@ -122,7 +122,7 @@ fn next_datagram(socket: net.Socket, allowed: [addr.Net]) -> tasks.Next<Datagram
     match Datagrams.receive(socket, edit bytes, protocol.page_request_size) {
       :ok(received) => {
         endpoint = received.sender.endpoint() else continue
-        if senders.is_allowed(endpoint.address, allowed) and protocol.is_any_request(bytes) {
+        if senders.is_allowed(endpoint.address, allowed) and protocol.is_request(bytes) {
           return :ok(Datagram { sender: received.sender, sent_to: received.sent_to, bytes })
         }
       }

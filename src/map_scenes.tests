@@ -2,7 +2,7 @@
 import sim
 import tasks
 import server/scenarios { udp_connect_to, write_bytes }
-import ./client { Query, decode, refusal, world }
+import ./client { Query, decode_map, map_refusal, world }
 import ./scenes { ask, pins_on, send, three_homes, with_server }
 
 with scenarios
@@ -43,10 +43,10 @@ test "a view whose west is its east has no width, and one that ends just short i
   with_server(three_homes, () => {
     meridian = send(Query { ..world, west: -0.1, east: -0.1 }.bytes())
     expect meridian.size == 36
-    expect decode(meridian).marks == [:pin(515_000_000, -1_000_000, 2, 450_000)]
+    expect decode_map(meridian).marks == [:pin(515_000_000, -1_000_000, 2, 450_000)]
 
     nothing = send(Query { ..world, west: 180.0, east: -180.0 }.bytes())
-    expect nothing.size == 15 and decode(nothing).status == 0 and decode(nothing).total == 0
+    expect nothing.size == 15 and decode_map(nothing).status == 0 and decode_map(nothing).total == 0
 
     full_turn = Query { ..world, west: 90.0, east: 89.9999999 }
     expect send(full_turn.bytes()).size == 78
@@ -89,7 +89,7 @@ test "clients that ask at once each get their own answer" {
     for i in 0..4 { udp_connect_to("web-{i}", 8090) }
     summaries = simulate(only: [], () => tasks.map_index(4, i => {
       query = Query { id: u32(0xa1b2_c3d0 + i), min_bedrooms: u8(i + 1) }
-      decode(write_bytes("web-{i}", query.bytes(), 10s).bytes())
+      decode_map(write_bytes("web-{i}", query.bytes(), 10s).bytes())
     }))
 
     expect summaries.map(summary => (Int(summary.id), Int(summary.total)))
@@ -99,14 +99,14 @@ test "clients that ask at once each get their own answer" {
 
 test "a request that makes no sense is refused, with the reason" {
   with_server(six_homes, () => {
-    expect send(Query { south: 1.0, north: 0.0 }.bytes()) == refusal(2)
-    expect send(Query { north: 90.1 }.bytes()) == refusal(2)
-    expect send(Query { west: -180.1 }.bytes()) == refusal(2)
-    expect send(Query { min_price: 2, max_price: 1 }.bytes()) == refusal(3)
-    expect send(Query { min_bedrooms: 2, max_bedrooms: 1 }.bytes()) == refusal(3)
-    expect send(Query { width: 0 }.bytes()) == refusal(4)
-    expect send(Query { height: 0 }.bytes()) == refusal(4)
-    expect send(Query { marker_size: 0 }.bytes()) == refusal(4)
-    expect send(Query { byte_limit: 35 }.bytes()) == refusal(5)
+    expect send(Query { south: 1.0, north: 0.0 }.bytes()) == map_refusal(2)
+    expect send(Query { north: 90.1 }.bytes()) == map_refusal(2)
+    expect send(Query { west: -180.1 }.bytes()) == map_refusal(2)
+    expect send(Query { min_price: 2, max_price: 1 }.bytes()) == map_refusal(3)
+    expect send(Query { min_bedrooms: 2, max_bedrooms: 1 }.bytes()) == map_refusal(3)
+    expect send(Query { width: 0 }.bytes()) == map_refusal(4)
+    expect send(Query { height: 0 }.bytes()) == map_refusal(4)
+    expect send(Query { marker_size: 0 }.bytes()) == map_refusal(4)
+    expect send(Query { byte_limit: 35 }.bytes()) == map_refusal(5)
   })
 }

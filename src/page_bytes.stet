@@ -19,18 +19,18 @@ proof fn page_in_bytes(
 }
 
 proof fn same_map(map_request: [u8], page_request: [u8]) {
-  require is_request(map_request) and is_page_request(page_request)
+  require is_map_request(map_request) and is_page_request(page_request)
   require map_request[8..] == page_request[8..42]
-  claim identical(asked_in(map_request), Asked {
-    ..asked_in(page_request),
-    id: asked_in(map_request).id,
+  claim identical(asked_map_in(map_request), AskedMap {
+    ..asked_map_in(page_request),
+    id: asked_map_in(map_request).id,
   })
 }
 
 proof fn shares_are_wanted(
   sharing: Sharing,
   map: [u8],
-  asked: Asked,
+  asked: AskedMap,
   listings: [Home],
   index: Int,
 ) {

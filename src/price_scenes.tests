@@ -1,6 +1,6 @@
 // How the running server treats prices on request, and the ways of writing a price.
 import server/scenarios { reload_config }
-import ./client { Listing, Opening, Page, Query, decode, page_refusal, world }
+import ./client { Listing, Opening, Page, Query, decode_map, page_refusal, world }
 import ./scenes {
   ask, expect_no_start, expect_three_homes, first_marker_of, open, pins_on, send, three_homes,
   with_server,
@@ -32,7 +32,7 @@ test "any price filter leaves out a home with no price, even one that starts at 
     expect pins_on(Query { ..world, max_price: 300_000 }) == [(4, 1)]
 
     nothing = send(Query { ..world, max_price: 0 }.bytes())
-    expect nothing.size == 15 and decode(nothing).status == 0 and decode(nothing).total == 0
+    expect nothing.size == 15 and decode_map(nothing).status == 0 and decode_map(nothing).total == 0
   })
 }
 

@@ -8,17 +8,17 @@ import ./marker { Marker, total_count }
 import ./page { Key, Order, Page, Paging }
 import ./screen { Length, Screen }
 import ./search { Search, View }
-import ./wire { Asked, AskedPage, describes, entry_in, is_at, is_entry_for, record_in }
+import ./wire { AskedMap, AskedPage, describes, entry_in, is_at, is_entry_for, record_in }
 
 // The tags differ so that a server never answers a reply, and two can't keep each other busy.
-const request_tag = "MAP?"
-const reply_tag = "MAP!"
+const map_request_tag = "MAP?"
+const map_reply_tag = "MAP!"
 pub const page_request_tag = "LST?"
 const page_reply_tag = "LST!"
 
-const request_size = 42
+const map_request_size = 42
 pub const page_request_size = 79
-const header_size = 15
+const map_header_size = 15
 const page_header_size = 31
 const home_bytes = 21
 const marker_bytes = 21           // A pin and a cluster are the same size.
@@ -43,8 +43,8 @@ pub table Refusal | status: u8 {
   no_such_marker  | 7
 }
 
-// A request whose fields haven't been checked yet.
-pub data Request {
+// A request for a map, whose fields haven't been checked yet.
+pub data MapRequest {
   id: u32,
   south: i32,
   west: i32,
@@ -58,8 +58,8 @@ pub data Request {
   byte_limit: u16,
 }
 
-pub spec fn Request.asked(self) -> Asked {
-  Asked {
+pub spec fn MapRequest.asked(self) -> AskedMap {
+  AskedMap {
     id: @id,
     south: @south,
     west: @west,
@@ -76,19 +76,19 @@ pub spec fn Request.asked(self) -> Asked {
   }
 }
 
-// Returns none if the datagram isn't a request.
-pub fn parse_request(datagram: [u8]) -> Request? {
+// Returns none if the datagram isn't a request for a map.
+pub fn parse_map_request(datagram: [u8]) -> MapRequest? {
   claim (result is not none) == (datagram.size == 42 and datagram.starts_with("MAP?"))
   claim if result is some(request) { datagram.be16(40) == request.byte_limit }
-  claim if result is some(request) { request.asked() == wire.asked_in(datagram) }
+  claim if result is some(request) { request.asked() == wire.asked_map_in(datagram) }
 
-  if datagram.size != request_size { return none }
-  var fields = cursor.new(try datagram.strip_prefix(request_tag))
-  read_request(edit fields) catch _ { panic("a request's size covers its fields") }
+  if datagram.size != map_request_size { return none }
+  var fields = cursor.new(try datagram.strip_prefix(map_request_tag))
+  read_map_request(edit fields) catch _ { panic("a request's size covers its fields") }
 }
 
-fn read_request(edit fields: cursor.Cursor) -> Request {
-  Request {
+fn read_map_request(edit fields: cursor.Cursor) -> MapRequest {
+  MapRequest {
     id: fields.be32(),
     south: i32.wrap(fields.be32()),
     west: i32.wrap(fields.be32()),
@@ -103,7 +103,7 @@ fn read_request(edit fields: cursor.Cursor) -> Request {
   }
 }
 
-// A request that makes sense.
+// A request for a map that makes sense.
 pub data Query { search: Search, screen: Screen, max_markers: Size } where max_markers >= 1
 
 pub spec fn Query.shows_matches(self) -> Bool {
@@ -112,7 +112,7 @@ pub spec fn Query.shows_matches(self) -> Bool {
   }
 }
 
-pub fn Request.query(self) -> Query fails Refusal {
+pub fn MapRequest.query(self) -> Query fails Refusal {
   claim succeeds == (@asked().refusal() is none)
   claim if fails refusal { @asked().refusal() == Int(refusal.status) }
   claim if succeeds {
@@ -130,16 +130,16 @@ pub fn Request.query(self) -> Query fails Refusal {
   view = @view() else fail :bad_view
   if @prices.low > @prices.high or @bedrooms.low > @bedrooms.high { fail :bad_filter }
   screen = @screen(view) else fail :bad_screen
-  if @byte_limit < header_size + marker_bytes { fail :limit_too_small }
+  if @byte_limit < map_header_size + marker_bytes { fail :limit_too_small }
   prices: Range? = if @prices == no_price_filter { none } else { @prices }
   Query {
     search: Search { view, prices, bedrooms: @bedrooms },
     screen,
-    max_markers: (min(Int(@byte_limit), max_datagram_size) - header_size) / marker_bytes,
+    max_markers: (min(Int(@byte_limit), max_datagram_size) - map_header_size) / marker_bytes,
   }
 }
 
-fn Request.view(self) -> View? {
+fn MapRequest.view(self) -> View? {
   if @south > @north { return none }
   View(
     try Latitude.of(@south),
@@ -149,13 +149,13 @@ fn Request.view(self) -> View? {
   )
 }
 
-fn Request.screen(self, view: View) -> Screen? {
+fn MapRequest.screen(self, view: View) -> Screen? {
   Screen(view, try Length.of(@width), try Length.of(@height), try Length.of(@marker_size))
 }
 
 // A request for a page of one marker's homes, whose fields haven't been checked yet.
 pub data PageRequest {
-  map: Request,  // Its id is this request's.
+  map: MapRequest,  // Its id is this request's.
   marker: List<u8>,
   order: u8,
   start: u8,
@@ -187,7 +187,7 @@ pub fn parse_page_request(datagram: [u8]) -> PageRequest? {
 
 fn read_page_request(edit fields: cursor.Cursor) -> PageRequest {
   PageRequest {
-    map: read_request(edit fields),
+    map: read_map_request(edit fields),
     marker: fields.bytes(marker_bytes),
     order: fields.u8(),
     start: fields.u8(),
@@ -197,10 +197,10 @@ fn read_page_request(edit fields: cursor.Cursor) -> PageRequest {
 }
 
 // Whether it's a request of either kind, even one that will be refused.
-pub fn is_any_request(datagram: [u8]) -> Bool {
-  claim result == (wire.is_request(datagram) or wire.is_page_request(datagram))
+pub fn is_request(datagram: [u8]) -> Bool {
+  claim result == (wire.is_map_request(datagram) or wire.is_page_request(datagram))
 
-  parse_request(datagram) is not none or parse_page_request(datagram) is not none
+  parse_map_request(datagram) is not none or parse_page_request(datagram) is not none
 }
 
 pub spec fn is_as_asked(paging: Paging, asked: AskedPage) -> Bool {
@@ -273,10 +273,10 @@ fn begin_reply(tag: [u8], id: u32, status: u8) -> List<u8> {
   bytes
 }
 
-pub fn encode_refusal(id: u32, refusal: Refusal) -> List<u8> {
-  claim result.size == 9 and wire.is_reply(result, id, refusal.status)
+pub fn encode_map_refusal(id: u32, refusal: Refusal) -> List<u8> {
+  claim result.size == 9 and wire.is_map_reply(result, id, refusal.status)
 
-  begin_reply(reply_tag, id, refusal.status)
+  begin_reply(map_reply_tag, id, refusal.status)
 }
 
 fn encode_marker(marker: Marker) -> List<u8> {
@@ -301,9 +301,9 @@ fn encode_marker(marker: Marker) -> List<u8> {
   bytes
 }
 
-pub fn encode_layout(id: u32, layout: Layout) -> List<u8> {
+pub fn encode_map(id: u32, layout: Layout) -> List<u8> {
   claim result.size == 15 + 21 * layout.markers.size
-  claim wire.is_reply(result, id, if layout.has_more_detail { 1 } else { 0 })
+  claim wire.is_map_reply(result, id, if layout.has_more_detail { 1 } else { 0 })
   claim wire.total_in(result) == total_count(layout.markers)
   claim wire.marker_count(result) == layout.markers.size
   claim every i, marker in layout.markers {
@@ -311,7 +311,7 @@ pub fn encode_layout(id: u32, layout: Layout) -> List<u8> {
   }
 
   status = if layout.has_more_detail { status_has_more } else { status_complete }
-  var bytes = begin_reply(reply_tag, id, status)
+  var bytes = begin_reply(map_reply_tag, id, status)
   bytes.put_be32(u32(layout.markers.sum(marker => marker.count())))
   bytes.put_be16(u16(layout.markers.size))
   spec header = bytes

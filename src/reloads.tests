@@ -3,7 +3,7 @@ import sim
 import system
 import tasks
 import server/scenarios { checkpoint, reload_config, udp_connect_to, write_bytes }
-import ./client { Query, decode, world }
+import ./client { Query, decode_map, world }
 import ./main
 import ./scenes {
   ask, expect_no_start, expect_three_homes, header, pins_on, send, three_homes, with_server,
@@ -44,7 +44,7 @@ test "a request during a reload sees all of the old listings or all of the new" 
     (summary, _) = simulate(
       only: [],
       () => tasks.all(
-        () => decode(write_bytes("web", Query {}.bytes(), 10s).bytes()),
+        () => decode_map(write_bytes("web", Query {}.bytes(), 10s).bytes()),
         () => reload_config([("homes.csv", numbered_homes(1))]),
       ),
     )

@@ -1,6 +1,6 @@
 // What the scenes share. A scene runs the real main on a simulated network and clock.
 import server/scenarios { run_command, udp_connect_to, write_bytes }
-import ./client { Opening, Page, Query, Summary, decode, decode_page, world }
+import ./client { Opening, Page, Query, Summary, decode_map, decode_page, world }
 import ./main
 
 pub const header = "id,latitude,longitude,bedrooms,price\n"
@@ -36,7 +36,7 @@ pub fn expect_no_start(listings: [u8], reason: Str, flags: Str = usual_flags) {
 // Returns the reply, which is empty if there was none.
 pub fn send(datagram: [u8]) -> List<u8> { write_bytes("web", datagram, 1s).bytes() }
 
-pub fn ask(query: Query) -> Summary { decode(send(query.bytes())) }
+pub fn ask(query: Query) -> Summary { decode_map(send(query.bytes())) }
 
 pub fn open(opening: Opening) -> Page { decode_page(send(opening.bytes())) }
 

@@ -78,7 +78,7 @@ test "at any zoom, a cluster is drawn in the half with more matching homes" (
   leaf_size: Level,
 ) {
   region = Region.from_seed(seed)
-  query = (protocol.parse_request(region.query.bytes()) else panic("it's a request")).query()
+  query = (protocol.parse_map_request(region.query.bytes()) else panic("it's a request")).query()
   expect_drawn_as_modeled(region.homes, query.search, leaf_size.pow(3))
 }
 

@@ -21,11 +21,11 @@ spec fn i32_at(bytes: [u8], at: Int) -> Int {
   if u32_at(bytes, at) < 1 << 31 { u32_at(bytes, at) } else { u32_at(bytes, at) - (1 << 32) }
 }
 
-pub spec fn is_request(datagram: [u8]) -> Bool {
+pub spec fn is_map_request(datagram: [u8]) -> Bool {
   datagram.size == 42 and datagram.starts_with("MAP?")
 }
 
-pub spec data Asked {
+pub spec data AskedMap {
   id: Int,
   south: Int,
   west: Int,
@@ -41,8 +41,8 @@ pub spec data Asked {
   byte_limit: Int,
 }
 
-pub spec fn asked_in(request: [u8]) -> Asked {
-  Asked {
+pub spec fn asked_map_in(request: [u8]) -> AskedMap {
+  AskedMap {
     id: u32_at(request, 4),
     south: i32_at(request, 8),
     west: i32_at(request, 12),
@@ -60,7 +60,7 @@ pub spec fn asked_in(request: [u8]) -> Asked {
 }
 
 // The status that the request has to be refused with, if any.
-pub spec fn Asked.refusal(self) -> Int? {
+pub spec fn AskedMap.refusal(self) -> Int? {
   if not (-90 * degree <= @south <= @north <= 90 * degree) { return 2 }
   if @west.abs() > 180 * degree or @east.abs() > 180 * degree { return 2 }
   if @min_price > @max_price or @min_bedrooms > @max_bedrooms { return 3 }
@@ -68,13 +68,13 @@ pub spec fn Asked.refusal(self) -> Int? {
   if @byte_limit < 36 { 5 } else { none }
 }
 
-pub spec fn is_valid_request(datagram: [u8]) -> Bool {
-  is_request(datagram) and asked_in(datagram).refusal() is none
+pub spec fn is_valid_map_request(datagram: [u8]) -> Bool {
+  is_map_request(datagram) and asked_map_in(datagram).refusal() is none
 }
 
 // Whether you meet this meridian on the way east from the view's west edge to its east edge.
 // Longitudes that are a full turn apart, as 180 and -180 are, name the same one.
-spec fn Asked.spans(self, longitude: Int) -> Bool {
+spec fn AskedMap.spans(self, longitude: Int) -> Bool {
   end = if @west <= @east { @east } else { @east + 360 * degree }
   @west <= longitude - 360 * degree <= end
     or @west <= longitude <= end
@@ -84,7 +84,7 @@ spec fn Asked.spans(self, longitude: Int) -> Bool {
 // A home with no price is sent with a price of 0.
 pub spec fn sent_price(home: Home) -> Int { home.price else 0 }
 
-spec fn Asked.allows_price_of(self, home: Home) -> Bool {
+spec fn AskedMap.allows_price_of(self, home: Home) -> Bool {
   if home.price is some(price) {
     @min_price <= price <= @max_price
   } else {
@@ -93,7 +93,7 @@ spec fn Asked.allows_price_of(self, home: Home) -> Bool {
 }
 
 // Whether the home is in view and passes the filters.
-pub spec fn Asked.wants(self, home: Home) -> Bool {
+pub spec fn AskedMap.wants(self, home: Home) -> Bool {
   @south <= home.latitude <= @north
     and @spans(home.longitude)
     and @allows_price_of(home)
@@ -102,7 +102,7 @@ pub spec fn Asked.wants(self, home: Home) -> Bool {
 
 // Unless the view is of the whole world, an edge on the 180th meridian is written as a crossing of
 // it. That's the same edge, but a home at either of its longitudes is then drawn on it.
-pub spec fn Asked.canvas(self) -> Canvas {
+pub spec fn AskedMap.canvas(self) -> Canvas {
   is_whole_world = @east - @west == 360 * degree
   Canvas {
     south: @south,
@@ -115,8 +115,8 @@ pub spec fn Asked.canvas(self) -> Canvas {
   }
 }
 
-// Whether these bytes begin as a reply to the request with this id does.
-pub spec fn is_reply(reply: [u8], id: Int, status: Int) -> Bool {
+// Whether these bytes begin as a reply to the map's request with this id does.
+pub spec fn is_map_reply(reply: [u8], id: Int, status: Int) -> Bool {
   reply.size >= 9
     and reply.starts_with("MAP!")
     and u32_at(reply, 4) == id
@@ -194,7 +194,7 @@ pub spec data Sharing { shares: List<List<Home>> }
 
 // Whether each wanted listing is in exactly one share, no other home is in any, and each marker
 // describes its share.
-pub spec fn Sharing.explains(self, reply: [u8], asked: Asked, listings: [Home]) -> Bool {
+pub spec fn Sharing.explains(self, reply: [u8], asked: AskedMap, listings: [Home]) -> Bool {
   @shares.size == marker_count(reply)
     and (every i, share in @shares { describes(record_in(reply, i), share) })
     and every home: Home {

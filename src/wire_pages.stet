@@ -6,7 +6,7 @@ pub spec fn is_page_request(datagram: [u8]) -> Bool {
 }
 
 pub spec data AskedPage {
-  map: Asked,
+  map: AskedMap,
   marker: List<u8>,
   order: Int,
   start: Int,
@@ -17,7 +17,7 @@ pub spec data AskedPage {
 
 pub spec fn asked_page_in(request: [u8]) -> AskedPage {
   AskedPage {
-    map: asked_in(request),
+    map: asked_map_in(request),
     marker: if request.size >= 63 { request[42..63] } else { [] },
     order: u8_at(request, 63),
     start: u8_at(request, 64),
@@ -138,7 +138,7 @@ pub proof fn pages_follow_on(asked: AskedPage, page: [u8], homes: [Home], ordere
 
 // How far east of the view's west edge a longitude is. A view of the whole world has 180 and -180
 // at its two ends, and in any other they're one place.
-spec fn Asked.distance_east(self, longitude: Int) -> Int {
+spec fn AskedMap.distance_east(self, longitude: Int) -> Int {
   (distance, turn) = (longitude - @west, 360 * degree)
   if @east - @west == turn { return distance }
   if distance < 0 { distance + turn } else if distance >= turn { distance - turn } else { distance }
@@ -146,7 +146,7 @@ spec fn Asked.distance_east(self, longitude: Int) -> Int {
 
 // Whether longitude `a` comes no later than `b`, going east across the view. At one place, 180 is
 // first.
-spec fn Asked.meets_in_order(self, a: Int, b: Int) -> Bool {
+spec fn AskedMap.meets_in_order(self, a: Int, b: Int) -> Bool {
   @distance_east(a) < @distance_east(b) or (@distance_east(a) == @distance_east(b) and a >= b)
 }
 
@@ -162,13 +162,13 @@ pub spec fn box_in(page: [u8]) -> Edges {
 }
 
 // The same request for a map, with the page's box as its view.
-pub spec fn Asked.zoomed_to_box_in(self, page: [u8]) -> Asked {
+pub spec fn AskedMap.zoomed_to_box_in(self, page: [u8]) -> AskedMap {
   Edges { south, west, north, east } = box_in(page)
-  Asked { ..self, south, west, north, east }
+  AskedMap { ..self, south, west, north, east }
 }
 
 // Whether each edge of the box is at the outermost of the homes.
-pub spec fn Asked.has_tightest_box(self, page: [u8], homes: [Home]) -> Bool {
+pub spec fn AskedMap.has_tightest_box(self, page: [u8], homes: [Home]) -> Bool {
   opaque
   Edges { south, west, north, east } = box_in(page)
   (every home in homes {
@@ -183,7 +183,7 @@ pub spec fn Asked.has_tightest_box(self, page: [u8], homes: [Home]) -> Bool {
 }
 
 // Zooming to a marker's box is never refused, and never loses one of its homes.
-pub proof fn zooming_loses_no_home(asked: Asked, page: [u8], homes: [Home]) {
+pub proof fn zooming_loses_no_home(asked: AskedMap, page: [u8], homes: [Home]) {
   require asked.refusal() is none and asked.has_tightest_box(page, homes)
   require every home in homes { asked.wants(home) }
   claim asked.zoomed_to_box_in(page).refusal() is none
