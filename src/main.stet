@@ -117,9 +117,9 @@ fn next_datagram(socket: net.Socket, allowed: [addr.Net]) -> tasks.Next<Datagram
   }
 
   loop {
-    // A page's request is the longer kind. Anything longer is dropped whole.
+    // A datagram that's longer than any request is dropped whole.
     var bytes = List<u8>()
-    match Datagrams.receive(socket, edit bytes, protocol.page_request_size) {
+    match Datagrams.receive(socket, edit bytes, protocol.max_request_size) {
       :ok(received) => {
         endpoint = received.sender.endpoint() else continue
         if senders.is_allowed(endpoint.address, allowed) and protocol.is_request(bytes) {
