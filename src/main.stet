@@ -8,15 +8,13 @@ import cores
 import io
 import net { Reload }
 import serving
-import settings
 import sockets { Datagrams }
 import tasks
 import ./answer
 import ./drops { Drops }
-import ./listings
 import ./protocol
+import ./reloads { Listings, load, reload_on_sighup }
 import ./senders
-import ./tree { Tree }
 import ./wire
 
 // By now the house hunter has moved on, and the work would only hold up newer requests.
@@ -44,55 +42,6 @@ Options is cli.Cli { allow as "--allow" }
 // Only a request is taken up, so junk can't wait for a helper thread, or be counted as a drop.
 type Datagram { sender: net.Peer, sent_to: net.Peer, bytes: List<u8> }
   claim wire.is_map_request(@bytes) or wire.is_page_request(@bytes)
-
-// The server may start with no homes, but nothing may take them all away.
-type NonEmptyTree = Tree where it.count() > 0
-
-// A reload swaps the whole tree, and a request keeps the one that it began with.
-shared port Listings = Loaded { tree, replace }
-
-type Loaded { current: Tree }
-
-fn Loaded.tree(self) -> Tree { @current }
-
-fn Loaded.replace(edit self, take tree: NonEmptyTree) { @current = tree }
-
-fn load(file: Path) -> Tree {
-  bytes = io.read(file)
-  serving.yielding(() => Tree.new(listings.parse(bytes))) catch e {
-    fail settings.invalid("--listings", "{e}")
-  }
-}
-
-fn load_again(file: Path, is_for_sighup: Bool) -> NonEmptyTree {
-  // `on_reload` tries again by itself if the file changed while it was read, which is just when the
-  // feed is likely to be halfway through writing it.
-  if not is_for_sighup {
-    fail settings.invalid("--listings", "it won't be read again until the next SIGHUP")
-  }
-
-  NonEmptyTree.of(load(file)) else fail settings.invalid("--listings", "the file has no homes")
-}
-
-// A file that's cut between rows looks whole, so the log gives the number of homes.
-fn finish_reload(take tree: NonEmptyTree) {
-  count = tree.count()
-  Listings.replace(tree)
-  match count {
-    1 => Log.line("reload: serving 1 home")
-    else => Log.line("reload: serving {count} homes")
-  }
-}
-
-// Only the signal says that a new file is complete, so this doesn't watch for changes.
-fn reload_on_sighup(file: Path) {
-  settings.on_reload(
-    [file],
-    forever,
-    is_for_sighup => load_again(file, is_for_sighup),
-    finish_reload,
-  )
-}
 
 fn next_datagram(socket: net.Socket, allowed: [addr.Net]) -> tasks.Next<Datagram>
     uses Datagrams.receive {
@@ -216,7 +165,7 @@ fn main() -> u8 {
   _serving = serving.begin()
   socket = net.listen_udp(options.listen.host, options.listen.port)
   Console.line("listening on {options.listen}")
-  with Listings = Loaded { current: tree } {
+  with Listings = reloads.Loaded(tree) {
     was_told_to_stop = tasks.cancel_when(
       () => tasks.cancel_when(() => serve(socket, options.allow), () => reload_on_sighup(file)),
       () => { _ = Signal.wait_for_term() },

@@ -2,7 +2,9 @@
 import sim
 import server/scenarios { checkpoint, send_sigterm, udp_connect_to, write_bytes }
 import ./client { Opening, Query, page_refusal, world }
+import ./reloads { NonEmptyTree }
 import ./scenes { ask, expect_no_start, expect_three_homes, send, three_homes, with_server }
+import ./tree { Tree }
 
 with scenarios
 
@@ -133,7 +135,7 @@ StuckReplies is Datagrams {
 
 fn serve_without_replying() -> u8 {
   socket = net.listen_udp("127.0.0.1", 8090) catch _ { return 1 }
-  with Listings = Loaded { current: Tree.new([]) }, Datagrams = StuckReplies {} {
+  with Listings = reloads.Loaded(Tree.new([])), Datagrams = StuckReplies {} {
     if serve(socket, []) { 0 } else { 1 }
   }
 }

@@ -1,4 +1,4 @@
-// Reloading the listings in the running server.
+// These are scenes, which reload the listings in the running server.
 import sim
 import system
 import tasks
