@@ -1,7 +1,8 @@
 // Reads the listings from CSV. One bad row rejects the whole file, since skipping it would quietly
 // leave a home off the map.
 import csv
-import ./home { Home, Latitude, Longitude, Price, units_per_degree }
+import ./home { Home, Latitude, Longitude, units_per_degree }
+import ./prices { PriceCell, read_price }
 
 type LatitudeDegrees = F64 where -90.0 <= it <= 90.0, "must be from -90 to 90"
 type LongitudeDegrees = F64 where -180.0 <= it <= 180.0, "must be from -180 to 180"
@@ -12,9 +13,6 @@ data Row is csv.Csv {
   longitude: LongitudeDegrees,
   bedrooms: u8,
 }
-
-// The price is read by itself, since even an optional field refuses a cell of only spaces.
-data PriceCell is csv.Csv { price: u32 }
 
 pub type BadText = no_last_line_break | not_utf8
 
@@ -41,41 +39,6 @@ pub RepeatedId is Shown {
 
 fn to_units(degrees: F64) -> Int {
   (degrees * F64(units_per_degree)).round().to_int() else panic("degrees are at most 180")
-}
-
-// The CSV library allows these around any number.
-const padding = ascii_set(" \t")
-
-// This goes by the digits, since a tiny number such as 1e-400 is also 0 as a float.
-fn is_zero(number: Str) -> Bool {
-  after_zeros = number.bytes.first_where(byte => byte is '1'..='9' | 'e' | 'E')
-  after_zeros is none | some('e' | 'E') and number.to_float() is not none
-}
-
-// Reads digits that are followed by a point, and then by nothing but zeros.
-fn price_with_point(number: Str) -> Price? {
-  (digits, fraction) = number.cut('.')
-  zeros = try fraction
-  price = try Price.of(try digits.to_u64())
-
-  // In much of Europe, 450.000 is 450,000.
-  may_be_thousands = price <= 999 and zeros.size == 3
-  if zeros.bytes.all(byte => byte == '0') and not may_be_thousands { price } else { none }
-}
-
-// A price that's blank, only spaces or 0 is on request.
-fn read_price(reader: csv.Reader) -> Price? {
-  cell = reader.get("price") else panic("the header was checked")
-  if cell.bytes.all(byte => byte == ' ') { return none }
-
-  // Most prices are plain digits, which are the quickest to read.
-  if cell.to_u64() is some(digits) and Price.of(digits) is some(price) { return price }
-  number = cell.trim_chars(padding)
-  if price_with_point(number) is some(price) { return price }
-  if is_zero(number) { return none }
-
-  // The library reads a few other forms, such as 4.5e+05, and says what's wrong with the rest.
-  Price.of(reader.decode<PriceCell>().price)
 }
 
 pub fn parse(file: [u8]) -> List<Home> {
