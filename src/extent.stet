@@ -67,16 +67,6 @@ pub spec fn Extent.is_on_globe(self) -> Bool {
   -900_000_000 <= @latitudes.low <= @latitudes.high <= 900_000_000
 }
 
-pub fn Extent.at(home: Home) -> Extent {
-  Extent {
-    latitudes: Range.at(home.latitude),
-    longitudes: Range.at(home.longitude),
-    prices: home.price.map(price => Range.at(price)),
-    has_unpriced: home.price is none,
-    bedrooms: Range.at(home.bedrooms),
-  }
-}
-
 pub fn Extent.union(self, other: Extent) -> Extent {
   Extent {
     latitudes: @latitudes.union(other.latitudes),
@@ -94,17 +84,21 @@ pub fn Extent.of(homes: [Home]) -> Extent {
   claim result.is_box_around(homes)
 
   // A filtered map runs this on most homes, so the prices are kept in plain numbers until the end.
-  var extent = Extent.at(homes[0])
-  var cheapest = u32.max_value(), dearest = u32(0)
+  var latitudes = Range.at(homes[0].latitude), longitudes = Range.at(homes[0].longitude)
+  var bedrooms = Range.at(homes[0].bedrooms)
+  var cheapest = u32.max_value(), dearest = u32(0), has_unpriced = false
   for home in homes {
-    invariant extent.is_on_globe()
+    invariant -900_000_000 <= latitudes.low <= latitudes.high <= 900_000_000
     invariant if dearest == 0 { cheapest == u32.max_value() }
 
-    extent = extent.union(Extent.at(home))
+    latitudes = latitudes.union(Range.at(home.latitude))
+    longitudes = longitudes.union(Range.at(home.longitude))
+    bedrooms = bedrooms.union(Range.at(home.bedrooms))
     cheapest = min(cheapest, home.price else u32.max_value())
     dearest = max(dearest, home.price else 0)
+    has_unpriced = has_unpriced or home.price is none
   }
 
   prices: Range? = if dearest == 0 { none } else { Range { low: cheapest, high: dearest } }
-  Extent { ..extent, prices }
+  Extent { latitudes, longitudes, prices, has_unpriced, bedrooms }
 }
