@@ -79,7 +79,7 @@ The server keeps nothing between requests, so any server with the same listings 
 | 4 | u32 | An id, which the reply repeats |
 | 8 | 34 bytes | Bytes 8 to 41 of the map's request, including its byte limit |
 | 42 | 21 bytes | The pin or cluster, as the map's reply gave it |
-| 63 | u8 | The order: 0 for cheapest first, 1 for dearest first. In both, homes with no price come last, and equal prices go by lower id first |
+| 63 | u8 | The order: 0 for cheapest first, 1 for dearest first. In both, homes on request come last, and equal prices go by lower id first |
 | 64 | u8 | The start: 0 for the first page, 1 to go on after the price and id below |
 | 65 | u32, u64 | That price and id, which a first page ignores. For the next page, send those of this page's last home. They needn't be a listing's |
 | 77 | u16 | The page's byte limit. 1,200 holds 55 homes |
@@ -109,7 +109,7 @@ The server keeps nothing between requests, so any server with the same listings 
 
 ### Prices on request
 
-- A home with no price passes the price filter only when none is set, which is sent as 0 to 4,294,967,295. Any narrower filter leaves it out, even one that starts at 0. The view and the bedroom filter apply to it as they do to any home.
+- A home on request passes the price filter only when none is set, which is sent as 0 to 4,294,967,295. Any narrower filter leaves it out, even one that starts at 0. The view and the bedroom filter apply to it as they do to any home.
 - Its pin, and its entry on a page, give its price as 0. Show that as "price on request".
 - A cluster counts it, but the cluster's lowest and highest price come only from the homes that have one. If none has, both are 0, so show that as "price on request" too.
 - On a marker's pages, these homes come after all those that have a price, in both orders, and go by lower id first. So going on after a price of 0 goes on among them. To begin at the first home, send a start of 0.
@@ -118,8 +118,8 @@ The server keeps nothing between requests, so any server with the same listings 
 
 These are proved of a map's bytes, for any request and any listings that have been loaded.
 - Each home that's in view and passes the filters is counted in exactly one marker, and no other home is counted. The total is the number of those homes.
-- A home with no price is counted when no price filter is set, if its place and bedrooms match, and never when one is set.
-- A pin gives its home's place, id and price, or 0 for no price. A cluster gives the place of one of its homes, their number, and the lowest and highest price of those that have one. Those are 0 just when none has.
+- A home on request is counted when no price filter is set, if its place and bedrooms match, and never when one is set.
+- A pin gives its home's place, id and price, or 0 if it's on request. A cluster gives the place of one of its homes, their number, and the lowest and highest price of those that have one. Those are 0 just when none has.
 - A reply is never larger than the request's byte limit, or than one datagram.
 - A smaller byte limit, down to 36, gives the same total and never more markers.
 - No two markers overlap, in whole pixels, on the screen that the request describes.
@@ -130,7 +130,7 @@ These are proved of a page's bytes, in the same way.
 - A page is never larger than its own byte limit, or than one datagram.
 - A request is refused just when its table says, with the lowest status that applies, and every other is answered.
 - A page lists homes that its map counts in that marker, and no others. It starts where it was asked to, has as many of the next homes in order as fit, and rightly says how many come before and whether more follow.
-- Homes with no price are listed with a price of 0, after all the others in either order, by lower id first.
+- Homes on request are listed with a price of 0, after all the others in either order, by lower id first.
 - Going on after a page's last home starts just where that page ended, so pages that are read in turn list each home once.
 - The box is the tightest around the marker's homes, going east across the view. A map of it with the same filters is answered, and includes them all.
 
@@ -165,7 +165,7 @@ The rest is only tested:
 - That it takes up 4,096 requests at once and no more, which bounds its memory in a flood.
 - That drops are logged in a line a second at most, and that the lines add up.
 - That the listings are reloaded only for a SIGHUP, and that none is lost. Drawn orders of writes and signals are compared with a plain model, and test/reloads.py changes the file during a reload of a million homes.
-- The socket, reloads (even during startup) and shutdown. test/maps.py and test/pages.py check the built server against a plain scan of a million homes, and test/overload.py floods it. test/prices_on_request.py checks them when many of the homes have no price.
+- The socket, reloads (even during startup) and shutdown. test/maps.py and test/pages.py check the built server against a plain scan of a million homes, and test/overload.py floods it. test/prices_on_request.py checks them when many of the homes are on request.
 
 ## Speed
 

@@ -100,9 +100,9 @@ pub proof fn smaller_limit_gives_less(small: [u8], large: [u8], tree: Tree) {
   }
 }
 
-// A home with no price is never in a marker if the request sets a price filter. If it sets none,
+// A home on request is never in a marker if the request sets a price filter. If it sets none,
 // the home is counted just as it would be with a price.
-pub proof fn unpriced_home_needs_no_filter(request: [u8], tree: Tree, home: Home) {
+pub proof fn on_request_home_needs_no_filter(request: [u8], tree: Tree, home: Home) {
   require is_valid_map_request(request) and home.price is none
   claim if map_reply(request, tree) returns some(_) {
     counted = sharing_for(request, tree).shares.sum(share => share.count_of(home))

@@ -24,7 +24,7 @@ pub fn union_of_prices(a: Range?, b: Range?) -> Range? {
 }
 
 // Whether `prices` runs from the cheapest of the homes that have a price to the dearest, or is none
-// because no home has one.
+// because they're all on request.
 pub spec fn is_price_range_of(prices: Range?, homes: [Home]) -> Bool {
   Range { low, high } = prices else return every home in homes { home.price is none }
   (every home in homes { home.price is not some(price) or low <= price <= high })
@@ -35,8 +35,8 @@ pub spec fn is_price_range_of(prices: Range?, homes: [Home]) -> Bool {
 pub data Extent {
   latitudes: Range,
   longitudes: Range,
-  prices: Range?,  // of the homes that have one
-  has_unpriced: Bool,
+  prices: Range?,        // of the homes that aren't on request
+  has_on_request: Bool,  // whether any home is on request
   bedrooms: Range,
 }
 
@@ -47,7 +47,7 @@ pub spec fn Extent.holds(self, home: Home) -> Bool {
     and if home.price is some(price) {
       @prices is some(prices) and prices.has(price)
     } else {
-      @has_unpriced
+      @has_on_request
     }
 }
 
@@ -72,7 +72,7 @@ pub fn Extent.union(self, other: Extent) -> Extent {
     latitudes: @latitudes.union(other.latitudes),
     longitudes: @longitudes.union(other.longitudes),
     prices: union_of_prices(@prices, other.prices),
-    has_unpriced: @has_unpriced or other.has_unpriced,
+    has_on_request: @has_on_request or other.has_on_request,
     bedrooms: @bedrooms.union(other.bedrooms),
   }
 }
@@ -86,7 +86,7 @@ pub fn Extent.of(homes: [Home]) -> Extent {
   // A filtered map runs this on most homes, so the prices are kept in plain numbers until the end.
   var latitudes = Range.at(homes[0].latitude), longitudes = Range.at(homes[0].longitude)
   var bedrooms = Range.at(homes[0].bedrooms)
-  var cheapest = u32.max_value(), dearest = u32(0), has_unpriced = false
+  var cheapest = u32.max_value(), dearest = u32(0), has_on_request = false
   for home in homes {
     invariant -900_000_000 <= latitudes.low <= latitudes.high <= 900_000_000
     invariant if dearest == 0 { cheapest == u32.max_value() }
@@ -96,9 +96,9 @@ pub fn Extent.of(homes: [Home]) -> Extent {
     bedrooms = bedrooms.union(Range.at(home.bedrooms))
     cheapest = min(cheapest, home.price else u32.max_value())
     dearest = max(dearest, home.price else 0)
-    has_unpriced = has_unpriced or home.price is none
+    has_on_request = has_on_request or home.price is none
   }
 
   prices: Range? = if dearest == 0 { none } else { Range { low: cheapest, high: dearest } }
-  Extent { latitudes, longitudes, prices, has_unpriced, bedrooms }
+  Extent { latitudes, longitudes, prices, has_on_request, bedrooms }
 }

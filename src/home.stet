@@ -13,6 +13,6 @@ pub data Home {
   id: u64,
   latitude: Latitude,
   longitude: Longitude,
-  price: Price?,  // none if it's on request
+  price: Price?,  // none if the price, and so the home, is *on request*
   bedrooms: u8,
 }

@@ -51,7 +51,7 @@ pub fn Marker.leaves(self) -> List<[Home]> {
   leaves
 }
 
-// Returns none if no home has a price.
+// Returns none if the homes are all on request.
 pub fn Marker.prices(self) -> Range? {
   claim is_price_range_of(result, @homes())
 

@@ -12,7 +12,7 @@ fn key_of(home: Home) -> Key { Key { price: home.price, id: home.id } }
 
 pub type Order = cheapest_first | dearest_first
 
-// In both orders, homes with no price come last. Testing for them by a branch slows a page down.
+// In both orders, homes on request come last. Testing for them by a branch slows a page down.
 fn Order.precedes(self, a: Key, b: Key) -> Bool {
   (price_a, price_b): (u32, u32) = (a.price else 0, b.price else 0)
   if price_a == price_b { return a.id < b.id }

@@ -48,7 +48,7 @@ test "homes that are listed by price, or all at one price, are paged in either o
   expect_as_modeled(listed, 200, Paging { order: each(Order.all), after, max_homes: each(1, 3) })
 }
 
-test "the lowest and highest prices and ids are paged like any others, and no price comes last" {
+test "the lowest and highest prices and ids are paged like any others, before homes on request" {
   prices: List<Price?> = [none, 1, u32.max_value()]
   keys = prices.flat_map(price => {
     [u64(0), 1 << 63, u64.max_value()].map(id => Key { price, id })

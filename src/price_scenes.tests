@@ -8,7 +8,7 @@ import ./scenes {
 
 with scenarios
 
-// Homes 2 and 3 have no price.
+// Homes 2 and 3 are on request.
 const two_on_request = """
   id,latitude,longitude,price,bedrooms
   1,47.6,-122.3,500000,2
@@ -18,14 +18,14 @@ const two_on_request = """
 
   """
 
-test "with no price filter, a home with no price has a pin, with a price of 0" {
+test "with no price filter, a home on request has a pin, with a price of 0" {
   with_server(two_on_request.replace(",,", each(",,", ",   ,", `,"",`)), () => {
     expect send(world.bytes()).size == 99 and ask(world).status == 0 and ask(world).total == 4
     expect pins_on(world) == [(1, 500_000), (2, 0), (3, 0), (4, 1)]
   })
 }
 
-test "any price filter leaves out a home with no price, even one that starts at 0" {
+test "any price filter leaves out a home on request, even one that starts at 0" {
   with_server(two_on_request, () => {
     expect pins_on(Query { ..world, max_price: 4_294_967_294 }) == [(1, 500_000), (4, 1)]
     expect pins_on(Query { ..world, min_price: 1 }) == [(1, 500_000), (4, 1)]
@@ -36,7 +36,7 @@ test "any price filter leaves out a home with no price, even one that starts at 
   })
 }
 
-test "the view and the bedroom filter apply to a home with no price" {
+test "the view and the bedroom filter apply to a home on request" {
   with_server(two_on_request, () => {
     expect pins_on(Query { ..world, min_bedrooms: 3 }) == [(2, 0), (3, 0)]
     expect ask(Query { ..world, min_bedrooms: 3, max_price: 900_000 }).total == 0
@@ -44,7 +44,7 @@ test "the view and the bedroom filter apply to a home with no price" {
   })
 }
 
-test "a cluster's range is of the homes that have a price, or 0 to 0 if none has" {
+test "a cluster's range is of the homes that have a price, or 0 to 0 if all are on request" {
   with_server(two_on_request, () => {
     map = Query { ..world, byte_limit: 36 }
     expect ask(map).marks is [:cluster(_, _, 4, 1, 500_000)]
@@ -55,7 +55,7 @@ test "a cluster's range is of the homes that have a price, or 0 to 0 if none has
 
 const london_pin = Opening { map: world, mark: :pin(515_000_000, -1_000_000, 2, 0) }
 
-test "the pin of a home with no price opens, unless a price filter is set" {
+test "the pin of a home on request opens, unless a price filter is set" {
   with_server(two_on_request, () => {
     opening = Opening { ..london_pin, order: each(0, 1) }
     expect send(opening.bytes()).size == 52
@@ -72,7 +72,7 @@ test "the pin of a home with no price opens, unless a price filter is set" {
   })
 }
 
-test "homes with no price come last in both orders, and a page goes on after a price of 0" {
+test "homes on request come last in both orders, and a page goes on after a price of 0" {
   with_server(two_on_request, () => {
     (order, ids): (u8, List<u64>) = each((0, [4, 1, 2, 3]), (1, [1, 4, 2, 3]))
     opening = Opening { ..first_marker_of(Query { ..world, byte_limit: 36 }), order }

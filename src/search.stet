@@ -35,7 +35,7 @@ pub data Search {
   bedrooms: Range,
 }
 
-// Any price filter leaves out a home whose price is on request.
+// Any price filter leaves out a home on request.
 fn Search.allows_price_of(self, home: Home) -> Bool {
   filter = @prices else return true
   home.price is some(price) and filter.has(price)
@@ -43,7 +43,7 @@ fn Search.allows_price_of(self, home: Home) -> Bool {
 
 fn Search.covers_prices_in(self, extent: Extent) -> Bool {
   filter = @prices else return true
-  not extent.has_unpriced and extent.prices is some(prices) and filter.covers(prices)
+  not extent.has_on_request and extent.prices is some(prices) and filter.covers(prices)
 }
 
 fn Search.meets_prices_in(self, extent: Extent) -> Bool {

@@ -34,7 +34,7 @@ test "the tree selects what a scan would" (
 
   prices = expected.filter_map(home => home.price).map(price => Int(price))
   expect group.extent.prices?.low == prices.min() and group.extent.prices?.high == prices.max()
-  expect group.extent.has_unpriced == (prices.size < expected.size)
+  expect group.extent.has_on_request == (prices.size < expected.size)
 }
 
 // A plain model of where one cluster of the matching homes is drawn. More listings than fit in a

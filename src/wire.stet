@@ -81,7 +81,7 @@ spec fn AskedMap.spans(self, longitude: Int) -> Bool {
     or @west <= longitude + 360 * degree <= end
 }
 
-// A home with no price is sent with a price of 0.
+// A home on request is sent with a price of 0.
 pub spec fn sent_price(home: Home) -> Int { home.price else 0 }
 
 spec fn AskedMap.allows_price_of(self, home: Home) -> Bool {
@@ -162,7 +162,7 @@ pub spec fn describes(record: [u8], homes: [Home]) -> Bool {
   }
 }
 
-// A home with no price never makes a cluster look cheap, or hides the prices of its other homes.
+// A home on request never makes a cluster look cheap, or hides the prices of its other homes.
 pub proof fn cluster_shows_no_false_bargain(record: [u8], homes: [Home]) {
   require describes(record, homes) and homes.size > 1
   claim if any home in homes { home.price is not none } {

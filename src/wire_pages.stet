@@ -59,8 +59,8 @@ pub spec fn AskedPage.arranges(self, homes: [Home], ordered: [Home]) -> Bool {
   }
 }
 
-// Whichever order is asked for, no home with a price comes after one that has none.
-pub proof fn unpriced_homes_come_last(asked: AskedPage, homes: [Home], ordered: [Home]) {
+// Whichever order is asked for, no home with a price comes after one on request.
+pub proof fn on_request_homes_come_last(asked: AskedPage, homes: [Home], ordered: [Home]) {
   require asked.arranges(homes, ordered)
   claim every j in 0..ordered.size {
     every i in 0..j { ordered[i].price is not none or ordered[j].price is none }
