@@ -66,10 +66,17 @@ fn Bounds.of(group: Frozen<Group>, view: View) -> Bounds {
   // Across the 180th meridian, the homes at the ends of the extent aren't the first and last.
   Extent { latitudes, longitudes, .. } = group.extent
   if longitudes.low < view.west <= longitudes.high {
-    (a, b) = group.open() else panic("a group with two longitudes isn't at one spot")
-    (around_a, around_b) = (Bounds.of(a, view), Bounds.of(b, view))
-    proof union_is_around(around_a, around_b, a.homes(), b.homes(), group.homes(), view)
-    return around_a.union(around_b, view)
+    (larger, smaller) = group.open() else panic("a group with two longitudes isn't at one spot")
+    (of_larger, of_smaller) = (Bounds.of(larger, view), Bounds.of(smaller, view))
+    proof union_is_around(
+      of_larger,
+      of_smaller,
+      larger.homes(),
+      smaller.homes(),
+      group.homes(),
+      view,
+    )
+    return of_larger.union(of_smaller, view)
   }
 
   Bounds {

@@ -159,8 +159,8 @@ test "given room, a home that overlaps no other has its own pin" (scene: Scene) 
 
 // One home for each spot that the group has homes at.
 fn spots_in(group: Frozen<Group>) -> List<Home> {
-  (a, b) = group.open() else return [group.find_anchor()]
-  spots_in(a) + spots_in(b)
+  (larger, smaller) = group.open() else return [group.find_anchor()]
+  spots_in(larger) + spots_in(smaller)
 }
 
 // This goes by where each home is drawn, and doesn't use `spread_of`.

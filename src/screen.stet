@@ -103,8 +103,8 @@ fn Screen.columns_of(self, group: Frozen<Group>) -> Range {
   // Across the 180th meridian, the homes at the ends of the extent aren't the outermost on screen.
   Range { low, high } = group.extent.longitudes
   if low < @view.west <= high {
-    (a, b) = group.open() else panic("a group with two longitudes isn't at one spot")
-    return @columns_of(a).union(@columns_of(b))
+    (larger, smaller) = group.open() else panic("a group with two longitudes isn't at one spot")
+    return @columns_of(larger).union(@columns_of(smaller))
   }
 
   prove every home in group.homes() {

@@ -8,7 +8,8 @@ import ./search { Search }
 // Scanning this many homes is quicker than descending to each.
 const default_leaf_size = 64
 
-type Parts = leaf(List<Home>) | fork(Frozen<Group>, Frozen<Group>)
+// A cut's lower half has the lower longitudes or latitudes, whichever it divides.
+type Parts = leaf(List<Home>) | fork(lower: Frozen<Group>, upper: Frozen<Group>)
 
 // One or more homes. Their *anchor* is the one that stands for them on the map.
 pub type Group {
@@ -30,16 +31,20 @@ pub type Group {
 spec fn homes_in(parts: Parts) -> [Home] {
   match parts {
     :leaf(homes) => homes
-    :fork(a, b) => homes_in(a.parts) + homes_in(b.parts)
+    :fork(lower, upper) => homes_in(lower.parts) + homes_in(upper.parts)
   }
 }
 
-// A fork is already cut, and its first half is the lower one.
+// A fork is already cut.
 spec fn anchor_in(parts: Parts) -> Home? {
   opaque
   match parts {
     :leaf(homes) => anchor_among(homes)
-    :fork(a, b) => if a.count >= b.count { anchor_in(a.parts) } else { anchor_in(b.parts) }
+    :fork(lower, upper) => if lower.count >= upper.count {
+      anchor_in(lower.parts)
+    } else {
+      anchor_in(upper.parts)
+    }
   }
 }
 
@@ -70,12 +75,12 @@ fn leaf(take homes: List<Home>, saved_anchor: Home? = none) -> Frozen<Group> {
   })
 }
 
-fn fork(take a: Frozen<Group>, take b: Frozen<Group>) -> Frozen<Group> {
+fn fork(take lower: Frozen<Group>, take upper: Frozen<Group>) -> Frozen<Group> {
   Frozen.of(Group {
-    count: a.count + b.count,
-    extent: a.extent.union(b.extent),
-    saved_anchor: if a.count >= b.count { a.saved_anchor } else { b.saved_anchor },
-    parts: :fork(a, b),
+    count: lower.count + upper.count,
+    extent: lower.extent.union(upper.extent),
+    saved_anchor: if lower.count >= upper.count { lower.saved_anchor } else { upper.saved_anchor },
+    parts: :fork(lower, upper),
   })
 }
 
@@ -101,29 +106,29 @@ proof fn cut_follows_rule(homes: [Home], extent: Extent, cut: Cut) {
 // Returns the lower half first, or none if the homes are all at one spot, as a tower's are.
 fn cut_in_two(homes: [Home], extent: Extent) -> (List<Home>, List<Home>)? {
   proved require extent.is_box_around(homes)
-  claim if result is some((near, far)) { near.size > 0 and far.size > 0 }
-  claim if result is some((near, far)) {
-    near == homes.filter(home => is_in_lower_half(home, homes))
-      and far == homes.filter(home => not is_in_lower_half(home, homes))
+  claim if result is some((lower, upper)) { lower.size > 0 and upper.size > 0 }
+  claim if result is some((lower, upper)) {
+    lower == homes.filter(home => is_in_lower_half(home, homes))
+      and upper == homes.filter(home => not is_in_lower_half(home, homes))
   }
 
-  claim if result is some((near, far)) {
-    near.size + far.size == homes.size and every home: Home {
-      near.count_of(home) + far.count_of(home) == homes.count_of(home)
+  claim if result is some((lower, upper)) {
+    lower.size + upper.size == homes.size and every home: Home {
+      lower.count_of(home) + upper.count_of(home) == homes.count_of(home)
     }
   }
 
   cut = Cut.across(extent)
   proof cut_follows_rule(homes, extent, cut)
-  var near = List<Home>(), far = List<Home>()
+  var lower = List<Home>(), upper = List<Home>()
   for at, home in homes {
-    invariant near == homes[..at].filter(other => is_in_lower_half(other, homes))
-    invariant far == homes[..at].filter(other => not is_in_lower_half(other, homes))
+    invariant lower == homes[..at].filter(other => is_in_lower_half(other, homes))
+    invariant upper == homes[..at].filter(other => not is_in_lower_half(other, homes))
 
-    if cut.is_lower(home) { near.push(home) } else { far.push(home) }
+    if cut.is_lower(home) { lower.push(home) } else { upper.push(home) }
   }
 
-  if near.is_empty() or far.is_empty() { none } else { (near, far) }
+  if lower.is_empty() or upper.is_empty() { none } else { (lower, upper) }
 }
 
 // This narrows one list in place, which is much quicker than making both halves at each cut.
@@ -150,8 +155,8 @@ fn build(take homes: List<Home>, leaf_size: Size) -> Frozen<Group> {
   require not homes.is_empty()
   claim every home: Home { result.homes().count_of(home) == (old homes).count_of(home) }
 
-  if homes.size > leaf_size and cut_in_two(homes, Extent.of(homes)) is some((near, far)) {
-    return fork(build(near, leaf_size), build(far, leaf_size))
+  if homes.size > leaf_size and cut_in_two(homes, Extent.of(homes)) is some((lower, upper)) {
+    return fork(build(lower, leaf_size), build(upper, leaf_size))
   }
 
   anchor = find_anchor_among(homes)
@@ -164,32 +169,39 @@ pub fn Group.find_anchor(self) -> Home {
   if @saved_anchor is some(home) { return home }
   match @parts {
     :leaf(homes) => find_anchor_among(homes)
-    :fork(a, b) => if a.count >= b.count { a.find_anchor() } else { b.find_anchor() }
+    :fork(lower, upper) => if lower.count >= upper.count {
+      lower.find_anchor()
+    } else {
+      upper.find_anchor()
+    }
   }
 }
 
-// Splits a group in two, and returns the half that has its anchor first. Returns none if its homes
-// are all at one spot.
+// Splits a group in two, and returns the larger half first, or the lower on a tie. That's the half
+// with its anchor. Returns none if its homes are all at one spot.
 pub fn Group.open(self) -> (Frozen<Group>, Frozen<Group>)? {
-  claim if result is some((a, b)) { a.count + b.count == @count }
+  claim if result is some((larger, smaller)) { larger.count + smaller.count == @count }
 
   // A cluster is never drawn in the half that has fewer of its homes.
-  claim if result is some((a, b)) { a.anchor() == @anchor() and a.count >= b.count }
-  claim if result is some((a, b)) {
+  claim if result is some((larger, smaller)) {
+    larger.anchor() == @anchor() and larger.count >= smaller.count
+  }
+
+  claim if result is some((larger, smaller)) {
     every home: Home {
-      a.homes().count_of(home) + b.homes().count_of(home) == @homes().count_of(home)
+      larger.homes().count_of(home) + smaller.homes().count_of(home) == @homes().count_of(home)
     }
   }
 
-  (a, b) = match @parts {
-    :fork(left, right) => (left, right)
+  (lower, upper) = match @parts {
+    :fork(lower_group, upper_group) => (lower_group, upper_group)
     :leaf(homes) => {
-      (near, far) = try cut_in_two(homes, @extent)
-      (leaf(near), leaf(far))
+      (lower_homes, upper_homes) = try cut_in_two(homes, @extent)
+      (leaf(lower_homes), leaf(upper_homes))
     }
   }
 
-  if a.count >= b.count { (a, b) } else { (b, a) }
+  if lower.count >= upper.count { (lower, upper) } else { (upper, lower) }
 }
 
 // Adds the homes of each of the group's leaves, without copying them.
@@ -199,9 +211,9 @@ pub fn Group.add_leaves_to(self, edit leaves: List<[Home]>) {
 
   match @parts {
     :leaf(homes) => leaves.push(homes)
-    :fork(a, b) => {
-      a.add_leaves_to(edit leaves)
-      b.add_leaves_to(edit leaves)
+    :fork(lower, upper) => {
+      lower.add_leaves_to(edit leaves)
+      upper.add_leaves_to(edit leaves)
     }
   }
 }
@@ -220,10 +232,10 @@ fn select_from(group: Frozen<Group>, search: Search) -> Frozen<Group>? {
       matching = homes.filter(home => search.matches(home))
       if matching.is_empty() { none } else { leaf(matching) }
     }
-    :fork(a, b) => {
-      from_a = select_from(a, search) else return select_from(b, search)
-      from_b = select_from(b, search) else return from_a
-      fork(from_a, from_b)
+    :fork(lower, upper) => {
+      from_lower = select_from(lower, search) else return select_from(upper, search)
+      from_upper = select_from(upper, search) else return from_lower
+      fork(from_lower, from_upper)
     }
   }
 }

@@ -6,14 +6,14 @@ import ./towns { Region }
 fn list_homes(group: Group) -> List<Home> {
   match group.parts {
     :leaf(homes) => homes
-    :fork(a, b) => list_homes(a.value) + list_homes(b.value)
+    :fork(lower, upper) => list_homes(lower.value) + list_homes(upper.value)
   }
 }
 
 fn depth(group: Group) -> Int {
   match group.parts {
     :leaf(_) => 0
-    :fork(a, b) => 1 + max(depth(a.value), depth(b.value))
+    :fork(lower, upper) => 1 + max(depth(lower.value), depth(upper.value))
   }
 }
 
@@ -89,8 +89,8 @@ test "a group is cut across its longer side, so a cluster isn't a thin strip of 
     SampleHome { row: Step(row), column: Step(column), price: 1, bedrooms: 1 }
   }))
 
-  (a, b) = build(homes, each(1, 64)).open() else panic("they're at four spots")
-  expect list_homes(a.value) == homes[..2] and list_homes(b.value) == homes[2..]
+  (lower, upper) = build(homes, each(1, 64)).open() else panic("they're at four spots")
+  expect list_homes(lower.value) == homes[..2] and list_homes(upper.value) == homes[2..]
 }
 
 test "homes at one spot stay in one leaf, however many there are" {
