@@ -4,10 +4,10 @@
 None.
 
 ## Rules that must always hold
-A *marker* is a pin or a cluster, and a home is *on request* if its price is.
+A *marker* is a pin or a cluster, and a home is *on request* if the listings give it no price.
 
 ### Maps and pages
-1. Every home in view that passes my filters is counted in exactly one marker, and no other home is counted. A home that's on request passes the price filter just when I set none.
+1. Every home in view that passes my filters is counted in exactly one marker, and no other home is counted. A home on request passes the price filter just when I set none.
 2. A home that I filtered out has no say in a cluster's price range, or in where the cluster is drawn.
 3. A cluster's price range runs from its cheapest home to its dearest. One that's on request never stretches it.
 4. A map or a page is one datagram, and is never larger than the byte limit that I sent for it.
